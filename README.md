@@ -1,0 +1,2 @@
+# padic
+A Stet package of p-adic numbers, which track how many of their digits are known.
