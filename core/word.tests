@@ -1,0 +1,55 @@
+import big { Nat }
+import random
+
+test "division by a reciprocal agrees with the processor's" (value: u64, high: u64, low: u64) {
+  divisor = max(value, 1)
+  expect Divisor(divisor).divide(high % divisor, low) == (high % divisor).div_wide(low, divisor)
+}
+
+test "it does so for divisors of every width, and at the ends of the range" {
+  var rng = random.new(1)
+  for shift in 0..64 {
+    top_bit = u64(1) << (63 - shift)
+    for value in [top_bit, top_bit + 1, u64.max_value() >> shift, (rng.next() >> shift) | top_bit] {
+      divisor = Divisor(value)
+      for _ in 0..50 {
+        for high in [0, value - 1, rng.next() % value] {
+          for low in [0, u64.max_value(), rng.next()] {
+            expect divisor.divide(high, low) == high.div_wide(low, value)
+          }
+        }
+      }
+    }
+  }
+}
+
+test "a sum of products is exact" (pairs: List<(u64, u64)>) {
+  var sum = Sum {}, exact = Nat.zero()
+  for (a, b) in pairs {
+    sum.add_product(a, b)
+    exact = exact.add(Nat.from_u64(a).mul(Nat.from_u64(b)))
+  }
+
+  base = Divisor(1_000_000_007)
+  division = exact.div_rem(Nat.from_u64(base.value)) else panic("the base isn't 0")
+  expect Nat.from_u64(sum.pop_word(base)) == division.remainder
+  expect Nat.from_limbs([sum.low, sum.middle, sum.high]) == division.quotient
+}
+
+test "small primes are those that trial division finds" {
+  for n in 0..3000 {
+    var has_factor = false
+    for factor in 2..=n.isqrt() {
+      if n % factor == 0 { has_factor = true }
+    }
+
+    expect is_prime(u64(n)) == (n >= 2 and not has_factor)
+  }
+}
+
+test is_prime {
+  9_223_372_036_854_775_783 => true
+  9_223_372_036_854_775_807 => false
+  3_215_031_751             => false  // This passes for 2, 3, 5 and 7.
+  3_825_123_056_546_413_051 => false  // This passes for every witness but 37.
+}
