@@ -1,3 +1,167 @@
 // p-adic numbers, which track how many of their digits are known.
+//
+// The digit at position n is worth p^n. A value knows every digit below its `precision`, and
+// stands for all the numbers that end in those digits. An operation returns the digits that its
+// answer has whichever of those numbers were meant.
 
 pub module
+
+import big { Integer }
+import ./core/integers
+import ./core/radix { Radix }
+import ./core/word
+
+// Positions stop here so that a sum of a few of them fits in an Int.
+pub const max_position = 1 << 60
+
+pub type Position = Int where -max_position <= it <= max_position
+
+pub type Problem = not_prime(Int)
+
+Problem is Shown {
+  fn text(self) -> Text {
+    match self {
+      :not_prime(n) => "{n} isn't a prime"
+    }
+  }
+}
+
+// The base that a value is written in. The two sides of an operation have to share theirs.
+pub type Prime { radix: Radix }
+
+pub Prime is Equal
+
+pub fn Prime.new(n: Int) -> Prime fails Problem {
+  if n < 2 or not word.is_prime(u64(n)) { fail :not_prime(n) }
+  Prime { radix: Radix(u64(n)) }
+}
+
+pub fn Prime.value(self) -> Int { Int(@radix.prime) }
+
+// Two values are `==` if they have the same precision and the same digits.
+pub type Padic {
+  pub readonly prime: Prime,
+
+  // The position of the lowest digit that isn't zero. If every known digit is zero, this is the
+  // precision, and the true valuation may be anything from there up.
+  pub readonly valuation: Position,
+
+  // The position of the lowest digit that isn't known.
+  pub readonly precision: Position,
+
+  // The digits from the valuation up to the precision, with zeros above them in the top word.
+  words: List<u64>,
+}
+  where valuation <= precision,
+    precision - valuation <= 1 << 56,
+    valuation == precision or (words.size > 0 and words[0] % prime.radix.prime != 0)
+
+pub Padic is Equal
+
+// Returns the value whose digits are all zero below `precision`.
+pub fn Padic.zero(prime: Prime, precision: Position) -> Padic {
+  Padic { prime, valuation: precision, precision, words: [] }
+}
+
+// Returns the digits of `n` below `precision`.
+pub fn Padic.from_int(prime: Prime, n: Int, precision: Position) -> Padic {
+  Padic.from_integer(prime, Integer.from_int(n), precision)
+}
+
+pub fn Padic.from_integer(prime: Prime, n: Integer, precision: Position) -> Padic {
+  if precision <= 0 { return Padic.zero(prime, precision) }
+  radix = prime.radix
+  var words = integers.to_words(n.magnitude, radix.base.value)
+  if n.negative {
+    radix.resize(edit words, precision)
+    radix.negate(edit words)
+  }
+
+  from_words(prime, words, 0, precision)
+}
+
+// Makes a value from digits that start at position `lowest`, and may begin with zeros.
+fn from_words(prime: Prime, take words: List<u64>, lowest: Position, precision: Position) -> Padic {
+  require lowest <= precision
+
+  radix = prime.radix
+  radix.resize(edit words, precision - lowest)
+  zeros = radix.lowest_nonzero(words) else return Padic.zero(prime, precision)
+  if zeros > 0 {
+    radix.shift_right(edit words, zeros)
+    words.truncate(radix.words_for(precision - lowest - zeros))
+  }
+
+  Padic { prime, valuation: lowest + zeros, precision, words }
+}
+
+// Returns how many digits are known, counting from the lowest that isn't zero.
+pub fn Padic.significant_digits(self) -> Size { @precision - @valuation }
+
+// Whether every known digit is zero. The number itself needn't be.
+pub fn Padic.looks_zero(self) -> Bool { @valuation == @precision }
+
+// Returns the digit that's worth p^position, or none if it isn't known.
+pub fn Padic.digit(self, position: Int) -> Int? {
+  if position >= @precision { return none }
+  if position < @valuation { return 0 }
+  Int(@prime.radix.digit(@words, position - @valuation))
+}
+
+// Forgets the digits from `precision` up.
+pub fn Padic.truncate(self, precision: Position) -> Padic {
+  @with_precision(min(precision, @precision))
+}
+
+// Forgets digits, or makes up zeros for those that aren't known. So a caller that raises the
+// precision has to have its own reason to trust what it returns.
+fn Padic.with_precision(self, precision: Position) -> Padic {
+  if precision <= @valuation or @looks_zero() { return Padic.zero(@prime, precision) }
+  words = @prime.radix.resized(@words, precision - @valuation)
+  Padic { prime: @prime, valuation: @valuation, precision, words }
+}
+
+// Whether the two have the same digits wherever both are known.
+pub fn Padic.agrees_with(self, other: Padic) -> Bool {
+  require @prime == other.prime
+
+  @sub(other).looks_zero()
+}
+
+pub fn Padic.neg(self) -> Padic {
+  var words = copy @words
+  @prime.radix.negate(edit words)
+  from_words(@prime, words, @valuation, @precision)
+}
+
+// A sum or a difference is known as far as both sides are. If its low digits cancel, it's left
+// with fewer significant digits than either.
+pub fn Padic.add(self, other: Padic) -> Padic {
+  require @prime == other.prime
+
+  @combine(other, (edit words, others) => @prime.radix.add(edit words, others))
+}
+
+pub fn Padic.sub(self, other: Padic) -> Padic {
+  require @prime == other.prime
+
+  @combine(other, (edit words, others) => @prime.radix.subtract(edit words, others))
+}
+
+// Lines up the digits that both sides know, and applies an operation to them.
+fn Padic.combine(self, other: Padic, apply: fn(edit [u64], [u64])) -> Padic {
+  lowest = min(@valuation, other.valuation)
+  precision = min(@precision, other.precision)
+  var words = @digits_between(lowest, precision)
+  if other.valuation == lowest {
+    apply(edit words, other.words)
+  } else {
+    apply(edit words, other.digits_between(lowest, precision))
+  }
+
+  from_words(@prime, words, lowest, precision)
+}
+
+fn Padic.digits_between(self, lowest: Position, precision: Position) -> List<u64> {
+  @prime.radix.shifted_left(@words, @valuation - lowest, precision - lowest)
+}

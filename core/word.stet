@@ -9,6 +9,8 @@ pub type Divisor {
   reciprocal: u64,
 } where value >= 1
 
+pub Divisor is Equal
+
 type Shift = Int where 0 <= it <= 63
 
 pub fn Divisor.new(value: u64) -> Divisor {

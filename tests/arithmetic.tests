@@ -1,0 +1,56 @@
+import padic { Padic, Prime }
+import random
+import ../core/plain { primes }
+import ./model { answers, completion, ends_in, exact, expect_exactly_known, random_value }
+
+expect Prime(1) fails :not_prime(1)
+expect Prime(-5) fails :not_prime(-5)
+expect Prime(91) fails :not_prime(91)
+
+test "a digit is reported only below the precision" {
+  x = Padic.from_int(Prime(5), 35, 4)
+  expect [-1, 0, 1, 2, 3, 4].map(position => x.digit(position)) == [0, 0, 2, 1, 0, none]
+  expect (x.valuation, x.precision, x.significant_digits()) == (1, 4, 3)
+  expect x.digit(Int.min_value()) == 0 and x.digit(Int.max_value()) is none
+}
+
+test "an integer ends in its value's digits" (n: Int, precision: i8) {
+  for p in primes {
+    x = Padic.from_int(Prime(p), n, precision)
+    expect x.precision == precision and ends_in(exact(n), x)
+    expect x.valuation == min(exact(n).valuation(p), precision)
+  }
+}
+
+test "subtracting close values loses significant digits" {
+  five = Prime(5)
+  difference = Padic.from_int(five, 1 + 3 * 625, 6).sub(Padic.from_int(five, 1, 9))
+  expect difference == Padic.from_int(five, 3 * 625, 6) and difference.significant_digits() == 2
+}
+
+test "sums and differences have exactly the digits that are determined" (seed: u64) {
+  var rng = random.new(seed)
+  prime = Prime(primes[rng.below(primes.size)])
+  x = random_value(edit rng, prime)
+  y = random_value(edit rng, prime)
+  expect_exactly_known(x.add(y), answers(x, y, (a, b) => a.add(b)))
+  expect_exactly_known(x.sub(y), answers(x, y, (a, b) => a.sub(b)))
+  expect_exactly_known(x.neg(), answers(x, y, (a, _) => exact(0).sub(a)))
+
+  // The low digits cancel here, which they seldom do by chance.
+  near = x.add(y)
+  expect_exactly_known(near.sub(x), answers(near, x, (a, b) => a.sub(b)))
+  expect near.sub(x) == y.truncate(near.precision)
+}
+
+test "truncating forgets digits and never adds one" (seed: u64, precision: i8) {
+  var rng = random.new(seed)
+  x = random_value(edit rng, Prime(primes[rng.below(primes.size)]))
+  shorter = x.truncate(precision)
+  expect shorter.precision == min(x.precision, precision)
+  expect ends_in(completion(x, 0), shorter) and shorter.agrees_with(x)
+}
+
+test "values that differ in a known digit don't agree" {
+  expect not Padic.from_int(Prime(5), 26, 3).agrees_with(Padic.from_int(Prime(5), 1, 9))
+}
