@@ -8,6 +8,7 @@ pub module
 
 import big { Integer }
 import ./core/integers
+import ./core/products
 import ./core/radix { Radix }
 import ./core/word
 
@@ -16,12 +17,17 @@ pub const max_position = 1 << 60
 
 pub type Position = Int where -max_position <= it <= max_position
 
-pub type Problem = not_prime(Int)
+pub type Problem =
+  | not_prime(Int)
+  | zero_divisor  // Every known digit of a divisor is zero.
+  | out_of_range  // A result's digits would lie beyond max_position.
 
 Problem is Shown {
   fn text(self) -> Text {
     match self {
       :not_prime(n) => "{n} isn't a prime"
+      :zero_divisor => "the divisor's known digits are all zero"
+      :out_of_range => "the result's digits are more than 2^60 places from the point"
     }
   }
 }
@@ -77,6 +83,45 @@ pub fn Padic.from_integer(prime: Prime, n: Integer, precision: Position) -> Padi
     radix.negate(edit words)
   }
 
+  from_words(prime, words, 0, precision)
+}
+
+// Returns the digits of numerator / denominator below `precision`.
+pub fn Padic.from_fraction(
+  prime: Prime,
+  numerator: Int,
+  denominator: Int,
+  precision: Position,
+) -> Padic fails Problem {
+  Padic.from_big_fraction(
+    prime,
+    Integer.from_int(numerator),
+    Integer.from_int(denominator),
+    precision,
+  )
+}
+
+pub fn Padic.from_big_fraction(
+  prime: Prime,
+  numerator: Integer,
+  denominator: Integer,
+  precision: Position,
+) -> Padic fails Problem {
+  if denominator.is_zero() { fail :zero_divisor }
+  if numerator.is_zero() { return Padic.zero(prime, precision) }
+  top = whole_magnitude(prime, numerator)
+  bottom = whole_magnitude(prime, denominator)
+  digits = precision - (top.valuation - bottom.valuation)
+  if digits <= 0 { return Padic.zero(prime, precision) }
+  quotient =
+    top.with_precision(top.valuation + digits).div(bottom.with_precision(bottom.valuation + digits))
+  if numerator.negative == denominator.negative { quotient } else { quotient.neg() }
+}
+
+// Returns all the digits of an integer without its sign, so any above them really are zeros.
+fn whole_magnitude(prime: Prime, n: Integer) -> Padic {
+  words = integers.to_words(n.magnitude, prime.radix.base.value)
+  precision = words.size * prime.radix.digits_per_word
   from_words(prime, words, 0, precision)
 }
 
@@ -164,4 +209,37 @@ fn Padic.combine(self, other: Padic, apply: fn(edit [u64], [u64])) -> Padic {
 
 fn Padic.digits_between(self, lowest: Position, precision: Position) -> List<u64> {
   @prime.radix.shifted_left(@words, @valuation - lowest, precision - lowest)
+}
+
+// A product or a quotient has as many significant digits as the side with fewer.
+pub fn Padic.mul(self, other: Padic) -> Padic fails Problem {
+  require @prime == other.prime
+
+  digits = min(@significant_digits(), other.significant_digits())
+  from_unit(@prime, @valuation + other.valuation, digits, size => {
+    products.multiply(@prime.radix, @words, other.words, size)
+  })
+}
+
+// A divisor whose known digits are all zero is refused, since it might be zero, and the quotient
+// could be as large as you like if it isn't.
+pub fn Padic.div(self, divisor: Padic) -> Padic fails Problem {
+  require @prime == divisor.prime
+
+  if divisor.looks_zero() { fail :zero_divisor }
+  digits = min(@significant_digits(), divisor.significant_digits())
+  from_unit(@prime, @valuation - divisor.valuation, digits, size => {
+    products.divide(@prime.radix, @words, divisor.words, size)
+  })
+}
+
+// Makes a value whose lowest digit isn't zero, unless it has no digits. `compute` is told how many
+// words to return, and is only called once they're known to be in range.
+fn from_unit(prime: Prime, valuation: Int, digits: Size, compute: fn(Size) -> List<u64>) -> Padic
+    fails Problem {
+  if valuation < -max_position or valuation > max_position - digits { fail :out_of_range }
+  if digits == 0 { return Padic.zero(prime, valuation) }
+  var words = compute(prime.radix.words_for(digits))
+  prime.radix.resize(edit words, digits)
+  Padic { prime, valuation, precision: valuation + digits, words }
 }

@@ -54,3 +54,45 @@ test "truncating forgets digits and never adds one" (seed: u64, precision: i8) {
 test "values that differ in a known digit don't agree" {
   expect not Padic.from_int(Prime(5), 26, 3).agrees_with(Padic.from_int(Prime(5), 1, 9))
 }
+
+test "a fraction ends in its value's digits" (top: Int, bottom: Int, precision: i8) {
+  for p in primes {
+    if bottom == 0 {
+      expect Padic.from_fraction(Prime(p), top, bottom, precision) fails :zero_divisor
+    } else {
+      x = Padic.from_fraction(Prime(p), top, bottom, precision)
+      expect x.precision == precision and ends_in(exact(top, bottom), x)
+    }
+  }
+}
+
+test "products and quotients have exactly the digits that are determined" (seed: u64) {
+  var rng = random.new(seed)
+  prime = Prime(primes[rng.below(primes.size)])
+  x = random_value(edit rng, prime)
+  y = random_value(edit rng, prime)
+  expect_exactly_known(x.mul(y), answers(x, y, (a, b) => a.mul(b)))
+  if completion(y, 0).top.is_zero() {
+    expect x.div(y) fails :zero_divisor
+  } else {
+    expect_exactly_known(x.div(y), answers(x, y, (a, b) => a.div(b)))
+  }
+}
+
+test "a divisor is refused until one of its known digits isn't zero" {
+  five = Prime(5)
+  one = Padic.from_int(five, 1, 10)
+  expect one.div(Padic.from_int(five, 125, 3)) fails :zero_divisor
+  expect one.div(one.sub(one)) fails :zero_divisor
+  expect one.div(Padic.from_int(five, 125, 4)) == Padic.from_fraction(five, 1, 125, -2)
+}
+
+test "a result too far from the point is refused" {
+  var x = Padic.from_fraction(Prime(3), 1, 3, 5)
+  for _ in 0..60 { x = x.mul(x) }
+  expect x.valuation == -padic.max_position
+  expect x.mul(x) fails :out_of_range
+  one = Padic.from_int(Prime(3), 1, 5)
+  expect one.div(x) fails :out_of_range
+  expect x.add(one) == x
+}

@@ -29,6 +29,10 @@ pub fn Exact.mul(self, other: Exact) -> Exact {
   Exact { top: @top.mul(other.top), bottom: @bottom.mul(other.bottom) }
 }
 
+pub fn Exact.div(self, other: Exact) -> Exact {
+  @mul(Exact { top: other.bottom, bottom: other.top })
+}
+
 // Zero is divisible by every power of the prime, so it gets the largest Int.
 pub fn Exact.valuation(self, prime: Int) -> Int {
   if @top.is_zero() { Int.max_value() } else { factors(@top, prime) - factors(@bottom, prime) }
@@ -94,5 +98,7 @@ pub fn random_value(edit rng: random.Rng, prime: Prime) -> Padic {
   }
 
   zeros = if rng.chance(0.5) { 0 } else { rng.below(span) }
-  Padic.from_integer(prime, n.mul(power(p, zeros)), zeros + rng.below(span) - 1)
+  after_point = if rng.chance(0.5) { 0 } else { rng.below(span) }
+  precision = zeros - after_point + rng.below(span) - 1
+  Padic.from_big_fraction(prime, n.mul(power(p, zeros)), power(p, after_point), precision)
 }

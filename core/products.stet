@@ -1,0 +1,90 @@
+// Multiplies and divides strings of words. Both work from the right, and stop after as many words
+// as are wanted, since a result's low words never depend on its operands' higher ones.
+import ./radix { Radix, word_at }
+import ./word { Divisor, Sum }
+
+// Returns the lowest `size` words of a * b.
+pub fn multiply(radix: Radix, a: [u64], b: [u64], size: Size) -> List<u64> {
+  long_multiply(radix.base, significant(a, size), significant(b, size), size)
+}
+
+// Returns the `size` words q for which b * q ends in the same words as a. The lowest digit of b
+// can't be zero.
+pub fn divide(radix: Radix, a: [u64], b: [u64], size: Size) -> List<u64> {
+  long_divide(radix, a, significant(b, size), size)
+}
+
+// Leaves out the words that can't affect a result of this size, so that a small integer is cheap
+// to use however many of its digits are known.
+fn significant(words: [u64], size: Size) -> [u64] {
+  top = words.first_items(size).find_last_where(word => word != 0) else return words[..0]
+  words[..top + 1]
+}
+
+// Each column's products are added up in binary, so the base is divided out only once a column.
+fn long_multiply(base: Divisor, a: [u64], b: [u64], size: Size) -> List<u64> {
+  var out = List.filled(size, u64(0)), sum = Sum {}
+  for column in 0..min(size, a.size + b.size) {
+    add_column(edit sum, a, b, column)
+    out[column] = sum.pop_word(base)
+  }
+
+  out
+}
+
+// Each word of the quotient is the one that makes the next column of b * q come out as in a.
+fn long_divide(radix: Radix, a: [u64], b: [u64], size: Size) -> List<u64> {
+  base = radix.base
+  inverse = invert_word(radix, b[0])
+  var quotient = List.filled(size, u64(0)), sum = Sum {}
+  for column in 0..size {
+    add_column(edit sum, quotient[..column], b, column)
+    missing = base.sub_mod(word_at(a, column), sum.pop_word(base))
+    next = base.mul_mod(missing, inverse)
+    quotient[column] = next
+
+    // The column now ends in a's word. What it carries is what next * b[0] holds beyond `missing`,
+    // and 1 more if adding `missing` went past the base.
+    (carry, _) = base.divide(next.mul_high(b[0]), next *% b[0])
+    sum.add_product(carry + u64(missing > word_at(a, column)), 1)
+  }
+
+  quotient
+}
+
+// Adds every a[i] * b[j] for which i + j is the column.
+inline fn add_column(edit sum: Sum, a: [u64], b: [u64], column: Size) {
+  first = max(column + 1 - b.size, 0)
+  end = min(column + 1, a.size)
+  if first >= end { return }
+  rising = a[first..end]
+  falling = b[column + 1 - end..][..rising.size]
+  for at, word in rising { sum.add_product(word, falling[rising.size - 1 - at]) }
+}
+
+// Returns the word whose product with this one ends in 1. Euclid's algorithm finds its lowest
+// digit, and each step of Newton's method doubles the number that are right.
+fn invert_word(radix: Radix, word: u64) -> u64 {
+  base = radix.base
+  var inverse = invert_digit(Int(word % radix.prime), Int(radix.prime))
+  for _ in 0..u64(radix.digits_per_word - 1).bit_width() {
+    inverse = base.mul_mod(inverse, base.sub_mod(2, base.mul_mod(word, inverse)))
+  }
+
+  inverse
+}
+
+fn invert_digit(digit: Int, prime: Int) -> u64 {
+  require 0 < digit < prime
+
+  var (larger, smaller) = (prime, digit)
+  var (previous, factor) = (0, 1)
+  while smaller > 1 {
+    decreases smaller
+
+    (previous, factor) = (factor, previous - larger / smaller * factor)
+    (larger, smaller) = (smaller, larger % smaller)
+  }
+
+  u64(factor.floor_mod(prime))
+}

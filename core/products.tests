@@ -1,0 +1,39 @@
+import random
+import ./plain { power, primes, random_words, remainder, value_of }
+
+fn expect_product(radix: Radix, a: [u64], b: [u64], size: Size) {
+  base = radix.base.value
+  modulus = power(Int(radix.prime), size * radix.digits_per_word)
+  product = multiply(radix, a, b, size)
+  expect product.size == size
+  expect value_of(product, base) == remainder(value_of(a, base).mul(value_of(b, base)), modulus)
+}
+
+fn expect_quotient(radix: Radix, a: [u64], take b: List<u64>, size: Size) {
+  if b[0] % radix.prime == 0 { b[0] += 1 }
+  base = radix.base.value
+  modulus = power(Int(radix.prime), size * radix.digits_per_word)
+  quotient = divide(radix, a, b, size)
+  expect quotient.size == size
+  product = value_of(quotient, base).mul(value_of(b, base))
+  expect remainder(product.sub(value_of(a, base)), modulus).is_zero()
+}
+
+test "products and quotients agree with big integers" (seed: u64) {
+  var rng = random.new(seed)
+  for prime in primes {
+    radix = Radix(u64(prime))
+    a = random_words(edit rng, rng.below(9), radix.base.value)
+    b = random_words(edit rng, 1 + rng.below(8), radix.base.value)
+    size = 1 + rng.below(18)
+    expect_product(radix, a, b, size)
+    expect_quotient(radix, a, b, size)
+  }
+}
+
+test "the largest words fill a column without overflowing it" {
+  radix = Radix(u64(primes[each(0..primes.size)]))
+  largest = List.filled(40, radix.base.value - 1)
+  expect_product(radix, largest, largest, 80)
+  expect_quotient(radix, [1], largest, 80)
+}
