@@ -6,6 +6,8 @@
 
 pub module
 
+part digit_strings
+
 import big { Integer }
 import ./core/integers
 import ./core/products
@@ -21,13 +23,15 @@ pub type Problem =
   | not_prime(Int)
   | zero_divisor  // Every known digit of a divisor is zero.
   | out_of_range  // A result's digits would lie beyond max_position.
+  | malformed     // A text isn't a string of digits in this base.
 
-Problem is Shown {
+pub Problem is Shown {
   fn text(self) -> Text {
     match self {
       :not_prime(n) => "{n} isn't a prime"
       :zero_divisor => "the divisor's known digits are all zero"
       :out_of_range => "the result's digits are more than 2^60 places from the point"
+      :malformed => "expected digits in the prime's base, written like ...1011.01"
     }
   }
 }

@@ -33,6 +33,28 @@ pub fn Radix.digit(self, words: [u64], at: Size) -> u64 {
   words[at / @digits_per_word] / @prime.pow(at % @digits_per_word) % @prime
 }
 
+// Returns the lowest digits, one in each item.
+pub fn Radix.unpack(self, words: [u64], count: Size) -> List<u64> {
+  prime = Divisor(@prime)
+  var digits = List.filled(count, u64(0))
+  for at in 0..@words_for(count) {
+    var rest = words[at]
+    for position in at * @digits_per_word..min((at + 1) * @digits_per_word, count) {
+      (rest, digits[position]) = prime.divide(0, rest)
+    }
+  }
+
+  digits
+}
+
+pub fn Radix.pack(self, digits: [u64]) -> List<u64> {
+  digits.chunks(@digits_per_word).map(chunk => {
+    var word: u64 = 0
+    for _, digit in reverse chunk { word = word * @prime + digit }
+    word
+  })
+}
+
 // Drops the higher digits or adds zeros, to leave this many.
 pub fn Radix.resize(self, edit words: List<u64>, digits: Size) {
   size = @words_for(digits)
