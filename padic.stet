@@ -6,9 +6,9 @@
 
 pub module
 
-part digit_strings
+part digit_strings, fractions
 
-import big { Integer }
+import big { Integer, Nat }
 import ./core/integers
 import ./core/products
 import ./core/radix { Radix }

@@ -24,3 +24,10 @@ fn halves(n: Nat, power: Nat) -> List<Nat> {
   division = n.div_rem(power) else panic("a power of the base isn't 0")
   [division.remainder, division.quotient]
 }
+
+pub fn from_words(words: [u64], base: u64) -> Nat {
+  scale = Nat.from_u64(base)
+  var n = Nat.zero()
+  for _, word in reverse words { n = n.mul(scale).add(Nat.from_u64(word)) }
+  n
+}

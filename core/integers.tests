@@ -8,5 +8,6 @@ test "a number's words have its value" (seed: u64) {
     base = Radix(u64(prime)).base.value
     n = value_of(random_words(edit rng, rng.below(20), base), base)
     expect value_of(to_words(n.magnitude, base), base) == n
+    expect from_words(to_words(n.magnitude, base), base) == n.magnitude
   }
 }
