@@ -6,13 +6,14 @@
 
 pub module
 
-part digit_strings, fractions
+part digit_strings, fractions, square_roots
 
 import big { Integer, Nat }
 import ./core/integers
 import ./core/products
 import ./core/radix { Radix }
 import ./core/word
+import ./core/word_roots
 
 // Positions stop here so that a sum of a few of them fits in an Int.
 pub const max_position = 1 << 60
@@ -21,15 +22,19 @@ pub type Position = Int where -max_position <= it <= max_position
 
 pub type Problem =
   | not_prime(Int)
-  | zero_divisor  // Every known digit of a divisor is zero.
-  | out_of_range  // A result's digits would lie beyond max_position.
-  | malformed     // A text isn't a string of digits in this base.
+  | zero_divisor    // Every known digit of a divisor is zero.
+  | not_a_square    // The known digits prove that there's no square root.
+  | too_few_digits  // The known digits don't settle whether there's an answer, or which it is.
+  | out_of_range    // A result's digits would lie beyond max_position.
+  | malformed       // A text isn't a string of digits in this base.
 
 pub Problem is Shown {
   fn text(self) -> Text {
     match self {
       :not_prime(n) => "{n} isn't a prime"
       :zero_divisor => "the divisor's known digits are all zero"
+      :not_a_square => "no number that ends in these digits is a square"
+      :too_few_digits => "too few digits are known to tell"
       :out_of_range => "the result's digits are more than 2^60 places from the point"
       :malformed => "expected digits in the prime's base, written like ...1011.01"
     }

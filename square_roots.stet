@@ -1,0 +1,64 @@
+// Square roots, and the test for whether one exists.
+part of padic
+
+// What a value's known digits say about the numbers that it stands for: that all of them are
+// squares, that none is, or that some are and some aren't.
+pub type Squareness = square | not_a_square | undecided
+
+pub fn Padic.squareness(self) -> Squareness {
+  if @looks_zero() { return :undecided }
+  if @valuation % 2 != 0 { return :not_a_square }
+  prime = @prime.radix.prime
+  if prime != 2 {
+    return if word_roots.is_square(word.Divisor(prime), @words[0] % prime) {
+      :square
+    } else {
+      :not_a_square
+    }
+  }
+
+  // In base 2, the odd squares are the numbers that end in 001.
+  for position in @valuation + 1..@valuation + 3 {
+    digit = @digit(position) else return :undecided
+    if digit != 0 { return :not_a_square }
+  }
+
+  :square
+}
+
+// Returns the root whose lowest digit that isn't zero is the smaller, or in base 2 the one whose
+// significant digits end in 01. The other root is its `neg`. It has as many significant digits as
+// this value, or one fewer in base 2.
+pub fn Padic.sqrt(self) -> Padic fails Problem {
+  match @squareness() {
+    :not_a_square => fail :not_a_square
+    :undecided => fail :too_few_digits
+    :square => {}
+  }
+
+  unit = Padic { prime: @prime, valuation: 0, precision: @significant_digits(), words: @words }
+  root = root_of_unit(unit)
+  from_unit(@prime, @valuation / 2, root.precision, _ => root.words)
+}
+
+// Newton's method, from a root of one word. The precisions are found by halving the final one, so
+// no step works out digits that the next won't need.
+fn root_of_unit(unit: Padic) -> Padic fails Problem {
+  radix = unit.prime.radix
+  lost = Int(radix.prime == 2)  // Each step divides by 2, which in base 2 costs a digit.
+  var precisions = List<Position>(), precision = unit.precision - lost
+  while precision > radix.digits_per_word - lost {
+    decreases precision
+
+    precisions.push(precision)
+    precision = (precision + lost).ceil_div(2)
+  }
+
+  var root = from_words(unit.prime, [word_roots.root_of_word(radix, unit.words[0])], 0, precision)
+  for _, next in reverse precisions {
+    guess = root.with_precision(next + lost)
+    root = guess.add(unit.sub(guess.mul(guess)).div(guess.add(guess)))
+  }
+
+  root
+}
