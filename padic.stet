@@ -242,6 +242,34 @@ pub fn Padic.div(self, divisor: Padic) -> Padic fails Problem {
   })
 }
 
+// A power can have more digits than repeated multiplication gives, since its factors all share the
+// same unknown digits. The power 0 is 1, to as many significant digits as this value, or one.
+pub fn Padic.pow(self, exponent: Int) -> Padic fails Problem {
+  if exponent == 0 {
+    return Padic.from_int(@prime, 1, max(@significant_digits(), 1))
+  }
+
+  if exponent < 0 and @looks_zero() { fail :zero_divisor }
+  valuation = @valuation.checked_mul(exponent) else fail :out_of_range
+  radix = @prime.radix
+  times = u64(i128(exponent).abs())
+  from_unit(@prime, valuation, @digits_of_power(times), size => {
+    power = products.raise(radix, @words, times, size)
+    if exponent > 0 { power } else { products.divide(radix, [1], power, size) }
+  })
+}
+
+// Each factor of p in the exponent pushes the unknown digits one place to the left. In base 2, a
+// single digit gains one more, since every odd square ends in 001.
+fn Padic.digits_of_power(self, times: u64) -> Size {
+  require times != 0
+
+  digits = @significant_digits()
+  if digits == 0 { return 0 }
+  gained = @prime.radix.zeros_in(times)
+  digits + gained + Int(@prime.value() == 2 and digits == 1 and gained > 0)
+}
+
 // Makes a value whose lowest digit isn't zero, unless it has no digits. `compute` is told how many
 // words to return, and is only called once they're known to be in range.
 fn from_unit(prime: Prime, valuation: Int, digits: Size, compute: fn(Size) -> List<u64>) -> Padic

@@ -14,6 +14,19 @@ pub fn divide(radix: Radix, a: [u64], b: [u64], size: Size) -> List<u64> {
   long_divide(radix, a, significant(b, size), size)
 }
 
+// Returns the lowest `size` words of a^exponent.
+pub fn raise(radix: Radix, a: [u64], exponent: u64, size: Size) -> List<u64> {
+  require exponent >= 1
+
+  var out = radix.resized(a, size * radix.digits_per_word)
+  for bit in reverse 0..exponent.bit_width() - 1 {
+    out = multiply(radix, out, out, size)
+    if ((exponent >> bit) & 1) == 1 { out = multiply(radix, out, a, size) }
+  }
+
+  out
+}
+
 // Leaves out the words that can't affect a result of this size, so that a small integer is cheap
 // to use however many of its digits are known.
 fn significant(words: [u64], size: Size) -> [u64] {

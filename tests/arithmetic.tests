@@ -96,3 +96,40 @@ test "a result too far from the point is refused" {
   expect one.div(x) fails :out_of_range
   expect x.add(one) == x
 }
+
+fn expect_exact_power(x: Padic, exponent: Int) {
+  if exponent < 0 and x.looks_zero() {
+    expect x.pow(exponent) fails :zero_divisor
+  } else {
+    expect_exactly_known(
+      x.pow(exponent),
+      [0, 1, 2, 77].map(rest => completion(x, rest).pow(exponent)),
+    )
+  }
+}
+
+test "powers have exactly the digits that are determined" (seed: u64) {
+  var rng = random.new(seed)
+  x = random_value(edit rng, Prime(primes[rng.below(primes.size)]))
+  expect_exact_power(x, rng.between(1, 10) * if rng.chance(0.5) { 1 } else { -1 })
+}
+
+test "so do the powers of every short value" {
+  (p, digits) = each((2, 1), (2, 2), (2, 3), (3, 1), (3, 2), (5, 1))
+  for n in 0..p.pow(digits) {
+    for exponent in -27..=27 {
+      if exponent != 0 {
+        expect_exact_power(Padic.from_int(Prime(p), n, digits), exponent)
+      }
+    }
+  }
+}
+
+test "the extreme exponents work, or are refused as out of range" {
+  two = Prime(2)
+  expect Padic.from_int(two, 3, 2).pow(Int.min_value()) == Padic.from_int(two, 1, 65)
+  expect Padic.from_int(two, 6, 4).pow(0) == Padic.from_int(two, 1, 3)
+  expect Padic.zero(two, 4).pow(0) == Padic.from_int(two, 1, 1)
+  expect Padic.from_int(two, 2, 4).pow(Int.max_value()) fails :out_of_range
+  expect Padic.from_int(two, 4, 4).pow(Int.min_value()) fails :out_of_range
+}

@@ -33,6 +33,11 @@ pub fn Exact.div(self, other: Exact) -> Exact {
   @mul(Exact { top: other.bottom, bottom: other.top })
 }
 
+pub fn Exact.pow(self, n: Int) -> Exact {
+  raised = Exact { top: @top.pow(n.abs()), bottom: @bottom.pow(n.abs()) }
+  if n >= 0 { raised } else { exact(1).div(raised) }
+}
+
 // Zero is divisible by every power of the prime, so it gets the largest Int.
 pub fn Exact.valuation(self, prime: Int) -> Int {
   if @top.is_zero() { Int.max_value() } else { factors(@top, prime) - factors(@bottom, prime) }
