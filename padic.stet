@@ -6,7 +6,7 @@
 
 pub module
 
-part digit_strings, fractions, square_roots
+part digit_strings, fractions, polynomials, square_roots
 
 import big { Integer, Nat }
 import ./core/integers
@@ -24,7 +24,9 @@ pub type Problem =
   | not_prime(Int)
   | zero_divisor    // Every known digit of a divisor is zero.
   | not_a_square    // The known digits prove that there's no square root.
-  | too_few_digits  // The known digits don't settle whether there's an answer, or which it is.
+  | too_few_digits  // The known digits don't settle whether there's a square root.
+  | no_root         // The known digits prove that no root of the polynomial ends in them.
+  | root_unclear    // The known digits don't single out one simple root.
   | out_of_range    // A result's digits would lie beyond max_position.
   | malformed       // A text isn't a string of digits in this base.
 
@@ -34,7 +36,9 @@ pub Problem is Shown {
       :not_prime(n) => "{n} isn't a prime"
       :zero_divisor => "the divisor's known digits are all zero"
       :not_a_square => "no number that ends in these digits is a square"
-      :too_few_digits => "too few digits are known to tell"
+      :too_few_digits => "too few digits are known to tell whether this is a square"
+      :no_root => "no root of the polynomial ends in these digits"
+      :root_unclear => "the known digits don't single out one simple root"
       :out_of_range => "the result's digits are more than 2^60 places from the point"
       :malformed => "expected digits in the prime's base, written like ...1011.01"
     }
@@ -84,7 +88,7 @@ pub fn Padic.from_int(prime: Prime, n: Int, precision: Position) -> Padic {
 }
 
 pub fn Padic.from_integer(prime: Prime, n: Integer, precision: Position) -> Padic {
-  if precision <= 0 { return Padic.zero(prime, precision) }
+  if precision <= 0 or n.is_zero() { return Padic.zero(prime, precision) }
   radix = prime.radix
   var words = integers.to_words(n.magnitude, radix.base.value)
   if n.negative {

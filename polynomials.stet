@@ -1,0 +1,203 @@
+// Lifts a polynomial's simple roots to more digits.
+//
+// A start that's known to n digits stands for a disc: the numbers a + p^n t, where t has no digits
+// after the point. Write f(a + p^n t) as g0 + g1 t + g2 t^2 + ..., and compare the valuations of
+// the terms. By Strassman's theorem, if g0's is the lowest the disc has no root. If g1's is at most
+// g0's and below all the others, it has exactly one, which is simple, and Newton's method finds it.
+// This includes Hensel's lemma, and also covers roots that are close to others or aren't whole.
+part of padic
+
+// An integer is exact, so it never limits how far a root can be lifted.
+pub type Coefficient = int(Int) | integer(Integer) | padic(Padic)
+
+pub type Polynomial { coefficients: List<Coefficient> }
+
+// The constant comes first, so [-2, 0, 1] is x^2 - 2.
+pub fn Polynomial.new(take coefficients: List<Coefficient>) -> Polynomial {
+  Polynomial { coefficients }
+}
+
+pub fn Polynomial.of_ints(coefficients: [Int]) -> Polynomial {
+  Polynomial(coefficients.map(n => Coefficient.int(n)))
+}
+
+// Returns the root that ends in the digits of `start`, up to `precision`, or as far as the
+// coefficients determine it if that's less. It fails with `no_root` if the digits prove that
+// there's none, and with `root_unclear` if they don't single out one simple root.
+pub fn Polynomial.lift_root(self, start: Padic, precision: Position) -> Padic fails Problem {
+  require @coefficients.all(each => each is not :padic(x) or x.prime == start.prime)
+
+  disc = @isolate(start)
+
+  // The precisions are found by halving the final one, so no step works out digits that the next
+  // won't need.
+  var steps = List<Position>(), wanted = precision
+  while wanted > start.precision {
+    decreases wanted - start.precision
+
+    steps.push(wanted)
+    wanted = (wanted + start.precision - disc.margin).ceil_div(2)
+  }
+
+  var root = start.truncate(precision)
+  for _, next in reverse steps {
+    root = @newton_step(disc, root, next)
+    if root.precision < next { break }  // The coefficients have no more to give.
+  }
+
+  root
+}
+
+// What's known of a polynomial on a disc that has exactly one of its roots.
+data Disc {
+  scale: Scale,
+
+  // The valuation of the derivative, which is the same all over the disc.
+  slope: Position,
+
+  // g2 and the later terms have valuations at least this far above g1's. So a step of Newton's
+  // method takes n + k correct digits to n + 2k + margin.
+  margin: Int where it >= 1,
+}
+
+// Lower limits on the valuation of any x in a disc, and of any term c x^i there.
+data Scale { point: Position, term: Position }
+
+// Returns the root up to `precision`, which the disc's margin has to put within reach of one step.
+fn Polynomial.newton_step(self, disc: Disc, root: Padic, precision: Position) -> Padic
+    fails Problem {
+  working = position(precision + disc.slope)
+  guess = disc.scale.point_for(root, working)
+
+  // The value's low digits cancel, so the derivative that divides it needs that many fewer.
+  rough_guess = guess.truncate(position(guess.precision - (root.precision - disc.scale.point)))
+  degree = @coefficients.size - 1
+  var value = @coefficient_for(degree, root.prime, disc.scale, working)
+  var slope = copy value
+  for power in reverse 0..degree {
+    if power < degree - 1 { slope = slope.mul(rough_guess).add(value) }
+    value = value.mul(guess).add(@coefficient_for(power, root.prime, disc.scale, working))
+  }
+
+  guess.sub(value.div(slope)).truncate(precision)
+}
+
+// Fails unless the start's disc has exactly one root, whatever the coefficients' unknown digits
+// are.
+fn Polynomial.isolate(self, start: Padic) -> Disc fails Problem {
+  scale = @scale_on(start) else fail :root_unclear
+  var digits = start.significant_digits() + 1
+  loop {
+    if @examine(start, scale, position(scale.term + digits)) is some(disc) { return disc }
+    digits *= 2
+  }
+}
+
+// Compares the terms g0, g1, ... as far as the `working` precision. It returns none if they're all
+// zero that far, which can't stay so as it grows unless the polynomial is exactly zero.
+fn Polynomial.examine(self, start: Padic, scale: Scale, working: Position) -> Disc? fails Problem {
+  center = scale.point_for(start, working)
+  var rest = List<Padic>()
+  for power in 0..max(@coefficients.size, 2) {
+    rest.push(@coefficient_for(power, start.prime, scale, working))
+  }
+
+  value = divide_by_linear(edit rest, center)
+  slope = divide_by_linear(edit rest, center)
+  linear = slope.valuation + start.precision
+  lowest = min(value.valuation, linear)
+  higher = higher_terms(rest, center, start, min(lowest, working - 1))
+  if lowest >= working { return none }
+  if value.valuation < linear {
+    fail if value.looks_zero() { Problem.root_unclear } else { Problem.no_root }
+  }
+
+  if slope.looks_zero() { fail :root_unclear }
+  Disc { scale, slope: slope.valuation, margin: higher - linear }
+}
+
+// Returns a lower limit on the valuations of g2, g3, ..., and fails unless it's above `floor`.
+// `rest` is the polynomial after two divisions by x - center. A limit on all that remains of it
+// is usually enough, which saves working out each term.
+fn higher_terms(take rest: List<Padic>, center: Padic, start: Padic, floor: Int) -> Int
+    fails Problem {
+  // A higher limit might be true, but would let one step of Newton's method leap far beyond what
+  // the coefficients determine. With this one, each step about doubles the digits.
+  var lowest = floor + start.significant_digits() + 1, order = 2
+  while not rest.is_empty() {
+    decreases rest.size
+
+    offset = position(i128(order) * start.precision)
+    var remaining = lowest
+    for power, coefficient in rest {
+      remaining =
+        min(remaining, offset + position(coefficient.valuation + i128(power) * start.valuation))
+    }
+
+    if remaining > floor { return remaining }
+    lowest = min(lowest, offset + divide_by_linear(edit rest, center).valuation)
+    if lowest <= floor { fail :root_unclear }
+    order += 1
+  }
+
+  lowest
+}
+
+// Divides a polynomial by x - center, and returns the remainder, which is its value there.
+fn divide_by_linear(edit coefficients: List<Padic>, center: Padic) -> Padic fails Problem {
+  require not coefficients.is_empty()
+
+  for power in reverse 1..coefficients.size {
+    coefficients[power - 1] = coefficients[power].mul(center).add(coefficients[power - 1])
+  }
+
+  coefficients.remove(0)
+}
+
+// Returns none if the polynomial is exactly zero.
+fn Polynomial.scale_on(self, start: Padic) -> Scale? fails Problem {
+  var terms = List<Position>()
+  for power, coefficient in @coefficients {
+    valuation = coefficient.valuation(start.prime) else continue
+    terms.push(position(valuation + i128(power) * start.valuation))
+  }
+
+  Scale { point: start.valuation, term: try terms.min() }
+}
+
+// Returns none for an exact zero.
+fn Coefficient.valuation(self, prime: Prime) -> Position? {
+  match self {
+    :int(n) => if n == 0 { none } else { prime.radix.zeros_in(u64(i128(n).abs())) }
+    :integer(n) => if n.is_zero() { none } else { whole_magnitude(prime, n).valuation }
+    :padic(x) => x.valuation
+  }
+}
+
+// The next two return enough digits for every term c x^i to be known up to `working`.
+
+// This is the exact number that has zeros above x's digits, which is a point of x's disc.
+fn Scale.point_for(self, x: Padic, working: Position) -> Padic fails Problem {
+  x.with_precision(position(@point + working - @term))
+}
+
+fn Polynomial.coefficient_for(
+  self,
+  power: Size,
+  prime: Prime,
+  scale: Scale,
+  working: Position,
+) -> Padic fails Problem {
+  precision = position(working - i128(power) * scale.point)
+  coefficient = @coefficients.get(power) else return Padic.zero(prime, precision)
+  match coefficient {
+    :int(n) => Padic.from_int(prime, n, precision)
+    :integer(n) => Padic.from_integer(prime, n, precision)
+    :padic(x) => x.truncate(precision)
+  }
+}
+
+fn position(n: i128) -> Position fails Problem {
+  if n < -max_position or n > max_position { fail :out_of_range }
+  Int(n)
+}
