@@ -1,11 +1,17 @@
 // Multiplies and divides strings of words. Both work from the right, and stop after as many words
 // as are wanted, since a result's low words never depend on its operands' higher ones.
+import ./convolution { Columns }
 import ./radix { Radix, word_at }
 import ./word { Divisor, Sum }
 
+// Long multiplication is faster than transforms if either side has fewer words than this.
+const min_transform_words = 160
+
 // Returns the lowest `size` words of a * b.
 pub fn multiply(radix: Radix, a: [u64], b: [u64], size: Size) -> List<u64> {
-  long_multiply(radix.base, significant(a, size), significant(b, size), size)
+  var out = List.filled(size, u64(0))
+  _ = multiply_into(edit out, radix.base, significant(a, size), significant(b, size))
+  out
 }
 
 // Returns the `size` words q for which b * q ends in the same words as a. The lowest digit of b
@@ -34,15 +40,40 @@ fn significant(words: [u64], size: Size) -> [u64] {
   words[..top + 1]
 }
 
+// Fills `out` with the lowest words of a * b, and returns what their columns carry to the next.
+fn multiply_into(edit out: [u64], base: Divisor, a: [u64], b: [u64]) -> Sum {
+  decreases out.size
+
+  if min(a.size, b.size) < min_transform_words { return long_multiply(edit out, base, a, b) }
+
+  // A transform's size is a power of two. If only a few columns don't fit in a smaller one, they're
+  // left to wrap around onto the lowest, and those are found by a shorter multiplication.
+  count = a.size + b.size - 1
+  var size = 1 << u64(count - 1).bit_width(), spoiled = 0, sum = Sum {}
+  if out.size <= size / 2 and count - size / 2 <= size / 7 {
+    size /= 2
+    spoiled = count - size
+    sum = multiply_into(edit out[..spoiled], base, a.first_items(spoiled), b.first_items(spoiled))
+  }
+
+  columns = Columns.of(a, b, size)
+  for column in spoiled..out.size {
+    if column < count { columns.add_to(edit sum, column) }
+    out[column] = sum.pop_word(base)
+  }
+
+  sum
+}
+
 // Each column's products are added up in binary, so the base is divided out only once a column.
-fn long_multiply(base: Divisor, a: [u64], b: [u64], size: Size) -> List<u64> {
-  var out = List.filled(size, u64(0)), sum = Sum {}
-  for column in 0..min(size, a.size + b.size) {
+fn long_multiply(edit out: [u64], base: Divisor, a: [u64], b: [u64]) -> Sum {
+  var sum = Sum {}
+  for column in 0..out.size {
     add_column(edit sum, a, b, column)
     out[column] = sum.pop_word(base)
   }
 
-  out
+  sum
 }
 
 // Each word of the quotient is the one that makes the next column of b * q come out as in a.

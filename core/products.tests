@@ -37,3 +37,15 @@ test "the largest words fill a column without overflowing it" {
   expect_product(radix, largest, largest, 80)
   expect_quotient(radix, [1], largest, 80)
 }
+
+test "long products agree too, on either side of each change of method" {
+  radix = Radix(u64(each(2, 7, 3_037_000_507)))
+  size = each(min_transform_words - 1, min_transform_words, 256, 257, 329, 330, 600, 657)
+  var rng = random.new(u64(size))
+  a = random_words(edit rng, size - 1, radix.base.value) + [1]
+  b = random_words(edit rng, size - 1, radix.base.value) + [1]
+  expect_product(radix, a, b, size)
+  expect_product(radix, a, a, size)
+  expect_product(radix, a, b[size / 2..], size)
+  expect_product(radix, a, b, 2 * size + 3)
+}

@@ -71,6 +71,14 @@ pub inline fn Sum.add_product(edit self, a: u64, b: u64) {
   @high = @high +% u64(@middle < middle)
 }
 
+// Adds a * b, modulo 2^192.
+pub inline fn Sum.add_wrapping(edit self, a: u64, b: Sum) {
+  @add_product(a, b.low)
+  middle = a *% b.middle
+  @middle = @middle +% middle
+  @high = @high +% a.mul_high(b.middle) +% u64(@middle < middle) +% a *% b.high
+}
+
 // Divides the sum by the base, which has to be above its high word, and returns the remainder.
 pub inline fn Sum.pop_word(edit self, base: Divisor) -> u64 {
   (middle, rest) = base.divide(@high, @middle)
