@@ -7,6 +7,9 @@ import ./word { Divisor, Sum }
 // Long multiplication is faster than transforms if either side has fewer words than this.
 const min_transform_words = 160
 
+// Long division is faster than Newton's method if the divisor has fewer words than this.
+const min_newton_words = 500
+
 // Returns the lowest `size` words of a * b.
 pub fn multiply(radix: Radix, a: [u64], b: [u64], size: Size) -> List<u64> {
   var out = List.filled(size, u64(0))
@@ -17,7 +20,20 @@ pub fn multiply(radix: Radix, a: [u64], b: [u64], size: Size) -> List<u64> {
 // Returns the `size` words q for which b * q ends in the same words as a. The lowest digit of b
 // can't be zero.
 pub fn divide(radix: Radix, a: [u64], b: [u64], size: Size) -> List<u64> {
-  long_divide(radix, a, significant(b, size), size)
+  decreases size
+
+  divisor = significant(b, size)
+  if divisor.size < min_newton_words { return long_divide(radix, a, divisor, size) }
+
+  // An inverse of half the length gives the quotient's low half, and then its high half from what
+  // that leaves of a. This is Karp and Markstein's form of Newton's method.
+  half = size.ceil_div(2)
+  inverse = divide(radix, [1], divisor, half)
+  var quotient = multiply(radix, a, inverse, half)
+  var rest = radix.resized(a, size * radix.digits_per_word)
+  radix.subtract(edit rest, multiply(radix, divisor, quotient, size))
+  quotient.append(multiply(radix, rest[half..], inverse, size - half))
+  quotient
 }
 
 // Returns the lowest `size` words of a^exponent.

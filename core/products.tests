@@ -49,3 +49,13 @@ test "long products agree too, on either side of each change of method" {
   expect_product(radix, a, b[size / 2..], size)
   expect_product(radix, a, b, 2 * size + 3)
 }
+
+test "long quotients agree too" {
+  radix = Radix(u64(each(2, 7, 3_037_000_507)))
+  size = each(min_newton_words - 1, min_newton_words, 2 * min_newton_words + 1)
+  var rng = random.new(u64(size))
+  a = random_words(edit rng, size, radix.base.value)
+  b = random_words(edit rng, size - 1, radix.base.value) + [1]
+  expect_quotient(radix, a, b, size)
+  expect_quotient(radix, a[..3], b, size + 200)
+}
