@@ -35,15 +35,18 @@ pub fn Radix.digit(self, words: [u64], at: Size) -> u64 {
 
 // Returns the lowest digits, one in each item.
 pub fn Radix.unpack(self, words: [u64], count: Size) -> List<u64> {
-  prime = Divisor(@prime)
-  var digits = List.filled(count, u64(0))
-  for at in 0..@words_for(count) {
-    var rest = words[at]
-    for position in at * @digits_per_word..min((at + 1) * @digits_per_word, count) {
-      (rest, digits[position]) = prime.divide(0, rest)
+  var digits = List.filled(@words_for(count) * @digits_per_word, u64(0))
+  for at, word in words[..@words_for(count)] {
+    // This is word / base in binary, rounded up by less than its last digit is worth. Each
+    // multiplication by the prime then brings out the next digit, with no division.
+    var fraction = @base.divide(word, 0).0 + 1
+    for position in reverse 0..@digits_per_word {
+      digits[at * @digits_per_word + position] = fraction.mul_high(@prime)
+      fraction = fraction *% @prime
     }
   }
 
+  digits.truncate(count)
   digits
 }
 

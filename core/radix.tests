@@ -52,3 +52,15 @@ test "shifts and single digits agree with big integers" (seed: u64) {
     }
   }
 }
+
+test "unpacking gives each digit, and packing undoes it" (seed: u64) {
+  var rng = random.new(seed)
+  for prime in primes {
+    radix = Radix(u64(prime))
+    words = random_words(edit rng, 4, radix.base.value)
+    count = rng.below(4 * radix.digits_per_word + 1)
+    digits = radix.unpack(words, count)
+    expect digits == List.filled_by(count, at => radix.digit(words, at))
+    expect radix.pack(digits) == radix.resized(words, count)
+  }
+}
