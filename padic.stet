@@ -73,6 +73,7 @@ pub type Padic {
 }
   where valuation <= precision,
     precision - valuation <= 1 << 56,
+    precision - valuation <= words.size * prime.radix.digits_per_word,
     valuation == precision or (words.size > 0 and words[0] % prime.radix.prime != 0)
 
 pub Padic is Equal
@@ -88,6 +89,8 @@ pub fn Padic.from_int(prime: Prime, n: Int, precision: Position) -> Padic {
 }
 
 pub fn Padic.from_integer(prime: Prime, n: Integer, precision: Position) -> Padic {
+  claim result.precision == precision
+
   if precision <= 0 or n.is_zero() { return Padic.zero(prime, precision) }
   radix = prime.radix
   var words = integers.to_words(n.magnitude, radix.base.value)
@@ -141,6 +144,7 @@ fn whole_magnitude(prime: Prime, n: Integer) -> Padic {
 // Makes a value from digits that start at position `lowest`, and may begin with zeros.
 fn from_words(prime: Prime, take words: List<u64>, lowest: Position, precision: Position) -> Padic {
   require lowest <= precision
+  claim result.precision == precision and result.prime == prime
 
   radix = prime.radix
   radix.resize(edit words, precision - lowest)
@@ -157,10 +161,21 @@ fn from_words(prime: Prime, take words: List<u64>, lowest: Position, precision: 
 pub fn Padic.significant_digits(self) -> Size { @precision - @valuation }
 
 // Whether every known digit is zero. The number itself needn't be.
-pub fn Padic.looks_zero(self) -> Bool { @valuation == @precision }
+pub fn Padic.looks_zero(self) -> Bool {
+  claim result == not @has_nonzero_digit()
+
+  prove if @valuation < @precision { @digit(@valuation) != 0 }
+  @valuation == @precision
+}
+
+pub spec fn Padic.has_nonzero_digit(self) -> Bool {
+  any position: Position { @digit(position) is some(digit) and digit != 0 }
+}
 
 // Returns the digit that's worth p^position, or none if it isn't known.
 pub fn Padic.digit(self, position: Int) -> Int? {
+  claim (result is none) == (position >= @precision)
+
   if position >= @precision { return none }
   if position < @valuation { return 0 }
   Int(@prime.radix.digit(@words, position - @valuation))
@@ -168,6 +183,8 @@ pub fn Padic.digit(self, position: Int) -> Int? {
 
 // Forgets the digits from `precision` up.
 pub fn Padic.truncate(self, precision: Position) -> Padic {
+  claim result.precision == min(precision, @precision)
+
   @with_precision(min(precision, @precision))
 }
 
@@ -187,6 +204,8 @@ pub fn Padic.agrees_with(self, other: Padic) -> Bool {
 }
 
 pub fn Padic.neg(self) -> Padic {
+  claim result.precision == @precision
+
   var words = copy @words
   @prime.radix.negate(edit words)
   from_words(@prime, words, @valuation, @precision)
@@ -196,12 +215,14 @@ pub fn Padic.neg(self) -> Padic {
 // with fewer significant digits than either.
 pub fn Padic.add(self, other: Padic) -> Padic {
   require @prime == other.prime
+  claim result.precision == min(@precision, other.precision)
 
   @combine(other, (edit words, others) => @prime.radix.add(edit words, others))
 }
 
 pub fn Padic.sub(self, other: Padic) -> Padic {
   require @prime == other.prime
+  claim result.precision == min(@precision, other.precision)
 
   @combine(other, (edit words, others) => @prime.radix.subtract(edit words, others))
 }
@@ -224,9 +245,20 @@ fn Padic.digits_between(self, lowest: Position, precision: Position) -> List<u64
   @prime.radix.shifted_left(@words, @valuation - lowest, precision - lowest)
 }
 
+// No product or quotient of two such values is out of range.
+pub spec fn Padic.is_near_point(self) -> Bool { -(1 << 58) <= @valuation and @precision <= 1 << 58 }
+
 // A product or a quotient has as many significant digits as the side with fewer.
 pub fn Padic.mul(self, other: Padic) -> Padic fails Problem {
   require @prime == other.prime
+
+  // Each side's first unknown digit is moved by the other side's valuation.
+  claim if succeeds {
+    result.precision == min(@precision + other.valuation, other.precision + @valuation)
+  }
+
+  claim succeeds or fails :out_of_range
+  claim if @is_near_point() and other.is_near_point() { succeeds }
 
   digits = min(@significant_digits(), other.significant_digits())
   from_unit(@prime, @valuation + other.valuation, digits, size => {
@@ -238,6 +270,14 @@ pub fn Padic.mul(self, other: Padic) -> Padic fails Problem {
 // could be as large as you like if it isn't.
 pub fn Padic.div(self, divisor: Padic) -> Padic fails Problem {
   require @prime == divisor.prime
+  claim (fails :zero_divisor) == not divisor.has_nonzero_digit()
+  claim if @is_near_point() and divisor.is_near_point() { succeeds == divisor.has_nonzero_digit() }
+
+  // An error e in a moves a / b by e / b, and one in b moves it by about e * a / b^2.
+  claim if succeeds {
+    result.precision
+      == min(@precision - divisor.valuation, divisor.precision + @valuation - 2 * divisor.valuation)
+  }
 
   if divisor.looks_zero() { fail :zero_divisor }
   digits = min(@significant_digits(), divisor.significant_digits())

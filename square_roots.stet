@@ -6,6 +6,8 @@ part of padic
 pub type Squareness = square | not_a_square | undecided
 
 pub fn Padic.squareness(self) -> Squareness {
+  claim if not @has_nonzero_digit() { result == :undecided }
+
   if @looks_zero() { return :undecided }
   if @valuation % 2 != 0 { return :not_a_square }
   prime = @prime.radix.prime
@@ -30,6 +32,9 @@ pub fn Padic.squareness(self) -> Squareness {
 // significant digits end in 01. The other root is its `neg`. It has as many significant digits as
 // this value, or one fewer in base 2.
 pub fn Padic.sqrt(self) -> Padic fails Problem {
+  claim (fails :not_a_square) == (@squareness() == :not_a_square)
+  claim if succeeds { @squareness() == :square }
+
   match @squareness() {
     :not_a_square => fail :not_a_square
     :undecided => fail :too_few_digits

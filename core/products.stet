@@ -52,12 +52,15 @@ pub fn raise(radix: Radix, a: [u64], exponent: u64, size: Size) -> List<u64> {
 // Leaves out the words that can't affect a result of this size, so that a small integer is cheap
 // to use however many of its digits are known.
 fn significant(words: [u64], size: Size) -> [u64] {
+  claim result.size <= size
+
   top = words.first_items(size).find_last_where(word => word != 0) else return words[..0]
   words[..top + 1]
 }
 
 // Fills `out` with the lowest words of a * b, and returns what their columns carry to the next.
 fn multiply_into(edit out: [u64], base: Divisor, a: [u64], b: [u64]) -> Sum {
+  require a.size <= out.size, b.size <= out.size
   decreases out.size
 
   if min(a.size, b.size) < min_transform_words { return long_multiply(edit out, base, a, b) }
