@@ -4,7 +4,6 @@
 // vector of floats. So every step is a whole vector instruction, with no shuffles. The floats only
 // ever hold integers, and a fused multiply-add recovers what a product rounds away, so the
 // arithmetic is exact. The primes' product is above 2^183, and no column is above 2^162.
-import arrays
 import big { Nat }
 import ./word { Divisor, Sum }
 
@@ -239,24 +238,23 @@ simd fn join_four(edit rows: [Row], block_size: Size, twiddles: [Row], first_nod
 
 // Tables, which are worked out when the program is built
 
-const primes: Row = arrays.map(moduli, modulus => F64(Int(modulus)))
-const reciprocals: Row = arrays.map(primes, prime => 1.0 / prime)
-const lanes = [0, 1, 2, 3]
+const primes: Row = by_lane(lane => F64(Int(moduli[lane])))
+const reciprocals: Row = by_lane(lane => 1.0 / primes[lane])
 
 // For each lane, the product of the other three primes.
-const cofactors: [Sum; 4] = arrays.map(lanes, lane => three_words(cofactor(lane)))
+const cofactors: [Sum; 4] = by_lane(lane => three_words(cofactor(lane)))
 const negated_product: Sum = negate(cofactor(0).mul(Nat.from_u64(moduli[0])))
 
 // Item n has order 2^n, and is the square of the next.
 const roots_of_unity: List<Row> = List.filled_by(max_levels + 1, level => {
-  centered(arrays.map(lanes, lane => {
+  centered(by_lane(lane => {
     Divisor(moduli[lane]).pow_mod(non_squares[lane], (moduli[lane] - 1) >> level)
   }))
 })
 
 // Item n divides by each lane's cofactor, and by the 2^n that a pair of transforms multiplies by.
 const scales: List<Row> = List.filled_by(max_levels + 1, level => {
-  centered(arrays.map(lanes, lane => {
+  centered(by_lane(lane => {
     modulus = Divisor(moduli[lane])
     var product = u64(1) << level
     for other in moduli {
@@ -267,7 +265,9 @@ const scales: List<Row> = List.filled_by(max_levels + 1, level => {
   }))
 })
 
-fn centered(remainders: [u64; 4]) -> Row { reduced(arrays.map(remainders, n => F64(Int(n)))) }
+fn by_lane<T: Plain>(item: fn(Int) -> T) -> [T; 4] { [item(0), item(1), item(2), item(3)] }
+
+fn centered(remainders: [u64; 4]) -> Row { reduced(by_lane(lane => F64(Int(remainders[lane])))) }
 
 fn cofactor(lane: Int) -> Nat {
   var product = Nat.from_u64(1)

@@ -1,4 +1,3 @@
-import arrays
 import random
 import ./plain { random_words }
 
@@ -46,8 +45,8 @@ fn remainder_of(x: F64, lane: Int) -> i128 {
 test "a product of rows is exact at the sizes that the longest transform allows" (seed: u64) {
   var rng = random.new(seed)
   for _ in 0..100 {
-    a = arrays.map(moduli, p => F64(rng.between(-22 * Int(p), 22 * Int(p))))
-    b = arrays.map(moduli, p => F64(rng.between(-Int(p), Int(p))))
+    a = by_lane(lane => F64(rng.between(-22 * Int(moduli[lane]), 22 * Int(moduli[lane]))))
+    b = by_lane(lane => F64(rng.between(-Int(moduli[lane]), Int(moduli[lane]))))
     product = times(a, b)
     for lane in 0..4 {
       exact = remainder_of(a[lane], lane) * remainder_of(b[lane], lane) % moduli[lane]
