@@ -1,0 +1,20 @@
+import system { FakeLog, FakeStdout }
+
+test "the demo prints its tour" {
+  var stdout = FakeStdout.new()
+  code = with Console = edit stdout, Log = FakeLog.new() { main() }
+  expect code == 0
+  expect stdout.out.utf8_lossy().lines() == [
+    "1/3 = ...444444444445",
+    "1/3 + 2/7 = ...444444444445.2, which matches 13/21",
+    "a difference of close values = ...001000000000",
+    "1/3 divided by that = ...445 * 7^-9",
+    "1/3 divided by (1/3 - 1/3): the divisor's known digits are all zero",
+    "sqrt(2) = ...266421216213, which matches no small fraction",
+    "sqrt(3): no number that ends in these digits is a square",
+    "sqrt(0): too few digits are known to tell whether this is a square",
+    "x^3 = 1 at ...000000000000000000000000000001",
+    "x^3 = 1 at ...431432053116412125443426203642",
+    "x^3 = 1 at ...235234613550254541223240463024",
+  ]
+}
