@@ -11,3 +11,13 @@
 4. I'm told that there's no square root only when the known digits prove it.
 5. A lifted root is a root of my polynomial, and the only one that ends in the digits that I started from.
 6. A fraction that I'm shown matches every known digit.
+
+## Other rules
+- No value is exact. An integer has only the digits that were asked for, so 0 can't be told from a high power of the prime. Only a polynomial's integer coefficients are exact.
+- `sqrt` returns the root whose lowest significant digit is the smaller, or in base 2 the one whose significant digits end in 01. In base 2 it has one significant digit fewer than its input.
+- `pow(0)` is 1, to as many significant digits as the value has, and at least one. That holds for a value whose known digits are all zero too, but a negative power of one is refused as `zero_divisor`.
+- Every digit of a lift's start is taken as known. A start with a wrong digit is refused as `no_root`, and isn't corrected.
+- A lift is `root_unclear` whenever a second root is as close to the start as its digits allow, even if that root lies in an extension of the p-adic numbers. For a simple root, a longer start settles it, if the coefficients have digits enough.
+- A value whose known digits are all zero matches the fraction 0.
+- A value is written with a power, as in `...12 * 5^-7`, if it knows no digit to the left of the point or ends in more than 100 zeros. `parse` needs the leading `...` or `…`.
+- Positions run from -2^60 to 2^60, and a result beyond them is refused as `out_of_range`. Only memory limits the number of significant digits.

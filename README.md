@@ -1,2 +1,76 @@
 # padic
-A Stet package of p-adic numbers, which track how many of their digits are known.
+A Stet package of p-adic numbers: numbers in a prime base whose digits run forever to the left. Each value records how many of its digits are known, and no operation reports a digit that its inputs don't determine.
+
+Add it to a program with `stet add DIR local/padic`, where DIR is this folder.
+
+```stet
+import local/padic { Padic, Polynomial, Prime }
+
+fn main() {
+  seven = Prime(7)
+  third = Padic.from_fraction(seven, 1, 3, precision: 8)
+  Console.print("{third}")  // ...44444445
+
+  two = Padic.from_int(seven, 2, precision: 8)
+  Console.print("{two.sqrt()}")  // ...21216213
+
+  // Dividing by 49 moves the point, so two fewer digits are known to its left.
+  quotient = third.div(Padic.from_int(seven, 49, precision: 20))
+  Console.print("{quotient}")  // ...444444.45
+  if quotient.to_fraction() is some(fraction) { Console.print("{fraction}") }  // 1/147
+
+  // This is the root of x^3 - 1 that ends in 2.
+  cubic = Polynomial.of_ints([-1, 0, 0, 1])
+  root = cubic.lift_root(Padic.parse(seven, "...2"), precision: 12)
+  Console.print("{root}")  // ...443426203642
+}
+```
+
+demo/main.stet is a longer tour. Build it with `stet build demo/main.stet -o tmp/demo`.
+
+## Values
+The digit at position n is worth p^n. A value knows every digit below its `precision`, so precision 8 means "known modulo p^8". Its `valuation` is the position of its lowest digit that isn't zero, and its *significant* digits run from there up to the precision. The prime can be any that fits in an Int. Mixing two primes in one operation is a bug in the caller, and panics.
+
+| Call | What it does |
+|-|-|
+| `Padic.from_int`, `from_fraction`, `zero` | Make a value to a given precision. `from_integer` and `from_big_fraction` take big integers. |
+| `"{x}"`, `Padic.parse` | Write and read digit strings: `...3131.32`, or `...12 * 5^-7` away from the point. Bases up to 36 use letters, and larger ones look like `...36:0.35`. |
+| `digit(position)` | Returns one digit, or none if it isn't known. |
+| `significant_digits()`, `looks_zero()` | Say how many significant digits there are, and whether there are none. |
+| `truncate(precision)` | Forgets digits. |
+| `agrees_with`, `==` | Compare the digits that both sides know. `==` also needs the same precision. |
+| `add`, `sub`, `neg` | Keep the lower precision. |
+| `mul`, `div` | Keep the smaller number of significant digits. `div` fails with `zero_divisor` if the divisor's known digits are all zero. |
+| `pow(n)` | Gains a significant digit for each factor of p in n. In base 2, an even power of a single significant digit gains one more. |
+| `sqrt()` | Returns one root, whose `neg` is the other. It fails with `not_a_square` if the digits prove that there's none, and with `too_few_digits` if they don't settle it. `squareness()` only asks. |
+| `to_fraction(limit)` | Returns the small fraction that has all the known digits, or none. The limit is optional, and `to_big_fraction` takes a big one. A match can be chance, unless the value has many more digits than the fraction. |
+| `Polynomial.of_ints`, `Polynomial(…)` | Make a polynomial, constant first. The second takes p-adic coefficients too, as in `Polynomial([:padic(a.neg()), :int(0), :int(0), :int(1)])` for x^3 - a. |
+| `lift_root(start, precision)` | Returns the root that ends in the start's digits, with fewer digits than you asked for if p-adic coefficients determine no more. It fails with `no_root` if there's none, and with `root_unclear` if the digits don't single out one simple root. |
+
+## Speed
+A word holds as many digits as fit in 63 bits, which is 22 in base 7. Long values are multiplied by vectorized number-theoretic transforms, and divided by Newton's method. These are rough times in base 7, on one core of a recent Xeon:
+
+| Digits | add | mul | div | sqrt | lift a cubic's root | print |
+|-:|-:|-:|-:|-:|-:|-:|
+| 20 | 70 ns | 60 ns | 160 ns | 320 ns | 7 µs | 120 ns |
+| 1,000 | 140 ns | 2 µs | 3 µs | 9 µs | 25 µs | 2 µs |
+| 1,000,000 | 90 µs | 13 ms | 24 ms | 29 ms | 51 ms | 3 ms |
+| 100,000,000 | 23 ms | 1.5 s | 5 s | 6 s | 11 s | 0.8 s |
+
+The last row takes 1 GB of memory. To measure your own machine, build with `stet build bench/main.stet -o tmp/bench`, and run `tmp/bench 20 1000 1000000`.
+
+## What's proved
+These hold for every call that returns.
+- `digit` returns a digit exactly for the positions below the precision.
+- A sum, difference, negation, product or quotient has the precision that the table above gives, and so do `from_integer` and `truncate`.
+- `div` fails with `zero_divisor` exactly when the divisor's known digits are all zero. Other divisions, and all multiplications, succeed if both sides' significant digits lie within 2^58 places of the point.
+- A value whose known digits are all zero is never declared not to be a square.
+
+## What's only tested
+The digits themselves are tested, not proved, as are the rest of `sqrt`'s verdicts and everything about powers, lifting, fractions and text.
+- Arithmetic and powers are compared with exact fractions. The tests fill in the inputs' unknown digits in several ways, and expect the answers to share every digit of the result, and to differ in the very next one.
+- Square roots and fractions are compared with a search, for every short value in a few small bases.
+- Lifting is tried on polynomials whose roots are known, including close and repeated ones.
+- Multiplication and division of words are compared with big integers on each side of every change of method, and test/million_digits.stet checks a million digits.
+
+Each time a value is made, it's checked that its lowest significant digit isn't zero, and that it has words enough for its digits.
