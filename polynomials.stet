@@ -25,7 +25,10 @@ pub fn Polynomial.of_ints(coefficients: [Int]) -> Polynomial {
 // coefficients determine it if that's less. It fails with `no_root` if the digits prove that
 // there's none, and with `root_unclear` if they don't single out one simple root.
 pub fn Polynomial.lift_root(self, start: Padic, precision: Position) -> Padic fails Problem {
-  require @coefficients.all(each => each is not :padic(x) or x.prime == start.prime)
+  // As a `require`, this loop would draw a warning in every program that calls it.
+  if @coefficients.any(each => each is :padic(x) and x.prime != start.prime) {
+    panic("a coefficient and the start have different primes")
+  }
 
   disc = @isolate(start)
 
