@@ -252,6 +252,10 @@ pub spec fn Padic.is_near_point(self) -> Bool { -(1 << 58) <= @valuation and @pr
 pub fn Padic.mul(self, other: Padic) -> Padic fails Problem {
   require @prime == other.prime
 
+  claim if succeeds {
+    result.significant_digits() == min(@significant_digits(), other.significant_digits())
+  }
+
   // Each side's first unknown digit is moved by the other side's valuation.
   claim if succeeds {
     result.precision == min(@precision + other.valuation, other.precision + @valuation)
@@ -272,6 +276,10 @@ pub fn Padic.div(self, divisor: Padic) -> Padic fails Problem {
   require @prime == divisor.prime
   claim (fails :zero_divisor) == not divisor.has_nonzero_digit()
   claim if @is_near_point() and divisor.is_near_point() { succeeds == divisor.has_nonzero_digit() }
+
+  claim if succeeds {
+    result.significant_digits() == min(@significant_digits(), divisor.significant_digits())
+  }
 
   // An error e in a moves a / b by e / b, and one in b moves it by about e * a / b^2.
   claim if succeeds {
