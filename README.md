@@ -60,7 +60,7 @@ A word holds as many digits as fit in 63 bits, which is 22 in base 7. Long value
 The last row takes 1 GB of memory. To measure your own machine, build with `stet build bench/main.stet -o tmp/bench`, and run `tmp/bench 20 1000 1000000`.
 
 ## What's proved
-These hold for every call that returns.
+These hold for every call that returns. That no call panics, including the calls of `digit` that the claims use, is only tested.
 - `digit` returns a digit exactly for the positions below the precision.
 - A sum, difference, negation, product or quotient has the precision that the table above gives, and so do `from_integer` and `truncate`.
 - `div` fails with `zero_divisor` exactly when the divisor's known digits are all zero. Other divisions, and all multiplications, succeed if both sides' significant digits lie within 2^58 places of the point.
