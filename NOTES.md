@@ -20,4 +20,4 @@
 - A lift is `root_unclear` whenever a second root is as close to the start as its digits allow, even if that root lies in an extension of the p-adic numbers. For a simple root, a longer start settles it, if the coefficients have digits enough.
 - A value whose known digits are all zero matches the fraction 0.
 - A value is written with a power, as in `...12 * 5^-7`, if it knows no digit to the left of the point or ends in more than 100 zeros. `parse` needs the leading `...` or `…`.
-- Positions run from -2^60 to 2^60, and a result beyond them is refused as `out_of_range`. Only memory limits the number of significant digits.
+- Positions run from -2^60 to 2^60, and a result beyond them is refused as `out_of_range`. So is a request for more than 2^48 digits, which would fill tens of terabytes. Below that, only memory limits the number of significant digits, and running out of it stops the program.

@@ -20,6 +20,9 @@ pub const max_position = 1 << 60
 
 pub type Position = Int where -max_position <= it <= max_position
 
+// No list has more items than this, and that many digits would fill at least 35 terabytes.
+pub const max_digits = 1 << 48
+
 pub type Problem =
   | not_prime(Int)
   | zero_divisor    // Every known digit of a divisor is zero.
@@ -27,7 +30,7 @@ pub type Problem =
   | too_few_digits  // The known digits don't settle whether there's a square root.
   | no_root         // The known digits prove that no root of the polynomial ends in them.
   | root_unclear    // The known digits don't single out one simple root.
-  | out_of_range    // A result's digits would lie beyond max_position.
+  | out_of_range    // A result's digits would lie beyond max_position, or be over max_digits.
   | malformed       // A text isn't a string of digits in this base.
 
 pub Problem is Shown {
@@ -39,7 +42,7 @@ pub Problem is Shown {
       :too_few_digits => "too few digits are known to tell whether this is a square"
       :no_root => "no root of the polynomial ends in these digits"
       :root_unclear => "the known digits don't single out one simple root"
-      :out_of_range => "the result's digits are more than 2^60 places from the point"
+      :out_of_range => "the result needs over 2^48 digits, or is over 2^60 places from the point"
       :malformed => "expected digits in the prime's base, written like ...1011.01"
     }
   }
@@ -84,14 +87,16 @@ pub fn Padic.zero(prime: Prime, precision: Position) -> Padic {
 }
 
 // Returns the digits of `n` below `precision`.
-pub fn Padic.from_int(prime: Prime, n: Int, precision: Position) -> Padic {
+pub fn Padic.from_int(prime: Prime, n: Int, precision: Position) -> Padic fails Problem {
   Padic.from_integer(prime, Integer.from_int(n), precision)
 }
 
-pub fn Padic.from_integer(prime: Prime, n: Integer, precision: Position) -> Padic {
-  claim result.precision == precision
+pub fn Padic.from_integer(prime: Prime, n: Integer, precision: Position) -> Padic fails Problem {
+  claim if succeeds { result.precision == precision }
+  claim if precision > max_digits and n.value() != 0 { fails :out_of_range } else { succeeds }
 
   if precision <= 0 or n.is_zero() { return Padic.zero(prime, precision) }
+  if precision > max_digits { fail :out_of_range }
   radix = prime.radix
   var words = integers.to_words(n.magnitude, radix.base.value)
   if n.negative {
@@ -129,6 +134,7 @@ pub fn Padic.from_big_fraction(
   bottom = whole_magnitude(prime, denominator)
   digits = precision - (top.valuation - bottom.valuation)
   if digits <= 0 { return Padic.zero(prime, precision) }
+  if digits > max_digits { fail :out_of_range }
   quotient =
     top.with_precision(top.valuation + digits).div(bottom.with_precision(bottom.valuation + digits))
   if numerator.negative == denominator.negative { quotient } else { quotient.neg() }

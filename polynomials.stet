@@ -32,6 +32,10 @@ pub fn Polynomial.lift_root(self, start: Padic, precision: Position) -> Padic fa
 
   disc = @isolate(start)
 
+  // With exact coefficients, nothing else would stop the lifting before memory ran out.
+  is_exact = @coefficients.all(each => each is not :padic(_))
+  if is_exact and precision - start.valuation > max_digits { fail :out_of_range }
+
   // The precisions are found by halving the final one, so no step works out digits that the next
   // won't need.
   var steps = List<Position>(), wanted = precision

@@ -97,6 +97,21 @@ test "a result too far from the point is refused" {
   expect x.add(one) == x
 }
 
+test "a value with more digits than any memory holds is refused" {
+  five = Prime(5)
+  precision = each(padic.max_digits + 1, 1 << 56, (1 << 56) + 1, padic.max_position)
+  expect Padic.from_fraction(five, each(1, -1), each(1, 3, 5), precision) fails :out_of_range
+  expect Padic.from_int(five, each(1, -1), precision) fails :out_of_range
+  expect Padic.from_fraction(five, 1, 5, padic.max_digits) fails :out_of_range
+}
+
+test "the last positions are accepted when they need no digits" {
+  (five, last) = (Prime(5), padic.max_position)
+  expect Padic.from_int(five, 0, last) == Padic.zero(five, last)
+  expect Padic.from_fraction(five, 0, 5, last) == Padic.zero(five, last)
+  expect Padic.from_fraction(five, each(1, 25), 5, -last) == Padic.zero(five, -last)
+}
+
 fn expect_exact_power(x: Padic, exponent: Int) {
   if exponent < 0 and x.looks_zero() {
     expect x.pow(exponent) fails :zero_divisor

@@ -1,0 +1,70 @@
+// Tries each operation at the ends of the range of positions. The exact model can't hold such
+// numbers, so the answers are compared with those for the same digits near the point.
+import padic { Padic, Polynomial, Prime, max_position }
+
+const far: [Int; 7] = [
+  -max_position,
+  -max_position / 2 - 1,
+  -max_position / 2,
+  0,
+  max_position / 2 - 2,
+  max_position / 2,
+  max_position - 4,
+]
+
+// Returns x * 5^places, or none if that's out of range.
+fn moved(x: Padic, places: Int) -> Padic? {
+  if x.valuation + places < -max_position or x.precision + places > max_position { return none }
+  var digits = ""
+  for position in reverse x.valuation..x.precision {
+    digits.add_int(x.digit(position) else panic("it's known"))
+  }
+
+  Padic.parse(x.prime, "...{digits} * 5^{x.valuation + places}")
+}
+
+fn value(digits: Str, valuation: Int = 0) -> Padic {
+  Padic.parse(Prime(5), "...{digits} * 5^{valuation}")
+}
+
+fn in_range(operation: fn() -> Padic fails padic.Problem) -> Padic? {
+  operation() catch :out_of_range { return none }
+}
+
+test "a far product or quotient is refused only if it's out of range" {
+  (a, b) = (each("", "4321"), "013")
+  for i in far {
+    for j in far {
+      expect in_range(() => value(a, i).mul(value(b, j))) == moved(value(a).mul(value(b)), i + j)
+      expect in_range(() => value(a, i).div(value(b, j))) == moved(value(a).div(value(b)), i - j)
+    }
+  }
+}
+
+test "so is a far power" {
+  (i, n) = (far[each(0..far.size)], each(-2, -1, 1, 2, 5))
+  expect in_range(() => value("4321", i).pow(n)) == moved(value("4321").pow(n), i * n)
+}
+
+test "the other operations work at every position" {
+  i = far[each(0..far.size)]
+  (x, near) = (value("4321", i), value("4321"))
+  expect x.add(x) == moved(near.add(near), i) and x.neg() == moved(near.neg(), i)
+  expect x.sub(x) == Padic.zero(x.prime, i + 4)
+  expect x.add(Padic.zero(x.prime, max_position)) == x
+  expect x.truncate(max_position) == x
+  expect x.truncate(-max_position) == Padic.zero(x.prime, -max_position)
+  expect Padic.parse(x.prime, "{x}") == x
+  expect i == 0 or x.to_fraction() is none
+  if i % 2 == 0 {
+    expect x.sqrt() == moved(near.sqrt(), i / 2)
+  } else {
+    expect x.sqrt() fails :not_a_square
+  }
+}
+
+test "a far value is the root of x minus that value" {
+  x = value("4321", far[each(0..far.size)])
+  expect Polynomial([:padic(x.neg()), :int(1)]).lift_root(x.truncate(x.valuation + 1), max_position)
+    == x
+}
