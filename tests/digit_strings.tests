@@ -36,6 +36,39 @@ test "a value far from the point is written without its zeros" {
   expect "{Padic.parse(Prime(5), text)}" == text
 }
 
+test "up to 100 zeros are written out, and more become a power" {
+  (five, zeros) = (Prime(5), each(99, 100, 101))
+  x = Padic.parse(five, "...12 * 5^{zeros}")
+  expect "{x}" == if zeros <= 100 { "...12" + "0".repeat(zeros) } else { "...12 * 5^101" }
+  expect "{Padic.zero(five, zeros)}"
+    == if zeros <= 100 { "..." + "0".repeat(zeros) } else { "... * 5^101" }
+}
+
+// Writes a value one digit at a time, by the rules in README.md and NOTES.md.
+fn spelled(x: Padic) -> Text {
+  p = x.prime.value()
+  has_power = x.digit(0) is none or x.valuation > 100
+  lowest = if has_power { x.valuation } else { min(x.valuation, 0) }
+  var text = "..."
+  for position in reverse lowest..x.precision {
+    digit = x.digit(position) else panic("it's known")
+    text.add(if p <= 36 { digit.to_radix(p, 1) } else { "{digit}" })
+    if position == lowest { break }
+    if position == 0 and not has_power { text.push('.') } else if p > 36 { text.push(':') }
+  }
+
+  if has_power { "{text} * {p}^{lowest}" } else { text }
+}
+
+// Reading a value back wouldn't show a mistake that the writer and the reader shared.
+test "a value's text has exactly its known digits" (seed: u64) {
+  var rng = random.new(seed)
+  for p in primes.map(p => p) + [31] {
+    x = random_value(edit rng, Prime(p))
+    expect "{x}" == spelled(x)
+  }
+}
+
 test "other spellings are read too" {
   eleven = Prime(11)
   expect Padic.parse(eleven, "…0A") == Padic.from_int(eleven, 10, 2)
