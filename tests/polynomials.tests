@@ -1,8 +1,9 @@
 import big { Integer }
 import padic { Coefficient, Padic, Polynomial, Prime }
 import random
-import ../core/plain { power, primes }
+import ../core/plain { primes }
 import ./model { Exact, ends_in, exact, known_part }
+import ./root_model { completions, product, roots_near }
 
 fn lifted(coefficients: [Int], prime: Int, start: Str, precision: Int) -> Text {
   "{Polynomial.of_ints(coefficients).lift_root(Padic.parse(Prime(prime), start), precision)}"
@@ -44,19 +45,9 @@ fn random_roots(edit rng: random.Rng, p: Int) -> List<Exact> {
 
 // Multiplies out the factors (bottom * x - top).
 fn with_roots(roots: [Exact]) -> List<Integer> {
-  zero = Integer.from_int(0)
-  var product: List<Integer> = [Integer.from_int(1)]
-  for root in roots {
-    var next = List.filled(product.size + 1, zero)
-    for at, coefficient in product {
-      next[at] = next[at].sub(coefficient.mul(root.top))
-      next[at + 1] = coefficient.mul(root.bottom)
-    }
-
-    product = next
-  }
-
-  product
+  var f: List<Integer> = [Integer.from_int(1)]
+  for root in roots { f = product(f, [root.top.neg(), root.bottom]) }
+  f
 }
 
 fn of_integers(coefficients: [Integer]) -> Polynomial {
@@ -67,10 +58,10 @@ test "a start is lifted exactly when one root ends in its digits" (seed: u64) {
   var rng = random.new(seed)
   for p in [2, 3, primes[rng.below(primes.size)]] {
     roots = random_roots(edit rng, p)
-    near = roots[0].add(exact(rng.below(2)).mul(model.place(p, rng.below(8))))
-    start = Padic.from_big_fraction(Prime(p), near.top, near.bottom, rng.between(-3, 9))
+    start = start_near(edit rng, p, roots[0])
     precision = rng.between(-3, 90)
     polynomial = of_integers(with_roots(roots))
+    expect roots_near(with_roots(roots), start) == roots.count(root => ends_in(root, start))
     match roots.filter(root => ends_in(root, start)) {
       [] => expect polynomial.lift_root(start, precision) fails :no_root
       [root] => {
@@ -82,33 +73,84 @@ test "a start is lifted exactly when one root ends in its digits" (seed: u64) {
   }
 }
 
-// Each coefficient is cut short, and then changed in turn in its first unknown digit. The test
-// above is what vouches for lifting the exact polynomials that this gives.
+type Verdict = lifted | no_root | root_unclear
+
+// Cuts the coefficients short, and expects the verdict and the digits that all the ways of filling
+// them in share. The tests of exact polynomials are what vouch for lifting each of those.
+fn expect_determined(f: [Integer], precisions: [Int?], start: Padic) -> Verdict {
+  inexact = Polynomial(List.filled_by(f.size, at => match precisions[at] {
+    some(precision) => Coefficient.padic(Padic.from_integer(start.prime, f[at], precision))
+    none => Coefficient.integer(f[at])
+  }))
+
+  // An exact constant may leave the root 0 with no end to its digits.
+  wanted = if precisions[0] is none { 150 } else { padic.max_position / 2 }
+  possible = completions(f, precisions, start)
+  counts = possible.map(each => roots_near(each, start))
+  if counts.all(count => count == 0) {
+    expect inexact.lift_root(start, wanted) fails :no_root
+    return :no_root
+  }
+
+  if counts.any(count => count != 1) {
+    expect inexact.lift_root(start, wanted) fails :root_unclear
+    return :root_unclear
+  }
+
+  found = inexact.lift_root(start, wanted)
+  roots = possible.map(each => known_part(of_integers(each).lift_root(start, found.precision + 1)))
+  expect roots.all(root => ends_in(root, found)) and found.precision <= wanted
+  if found.precision < wanted { model.expect_exactly_known(found, roots) }
+  :lifted
+}
+
 test "inexact coefficients give exactly the digits that they determine" (seed: u64) {
   var rng = random.new(seed)
   for p in [2, 3, 7] {
     roots = random_roots(edit rng, p)
     start = Padic.from_big_fraction(Prime(p), roots[0].top, roots[0].bottom, rng.between(0, 8))
-    whole = with_roots(roots)
-    precisions = whole.map(_ => rng.between(5, 60))
-    inexact = List.filled_by(whole.size, at => {
-      Coefficient.padic(Padic.from_integer(start.prime, whole[at], precisions[at]))
-    })
-
-    found = Polynomial(inexact).lift_root(start, padic.max_position / 2) catch e {
-      expect e == :root_unclear
-      continue
+    f = with_roots(roots)
+    verdict = expect_determined(f, f.map(_ => some(rng.between(5, 60))), start)
+    expect verdict != :no_root
+    if verdict == :lifted {
+      expect ends_in(roots[0], of_integers(f).lift_root(start, 150))
     }
-
-    var answers: List<Exact> = [roots[0]]
-    for at, precision in precisions {
-      var changed = copy whole
-      changed[at] = changed[at].add(power(p, precision))
-      answers.push(known_part(of_integers(changed).lift_root(start, found.precision + 1)))
-    }
-
-    model.expect_exactly_known(found, answers)
   }
+}
+
+// The coefficients are cut near where they stop settling the verdict, and some are left exact.
+fn try_short_coefficients(edit rng: random.Rng, f: [Integer], start: Padic) -> Verdict {
+  longest = rng.between(1, 40)
+  precisions = f.map(_ => if rng.chance(0.3) { none } else { some(longest - rng.below(4)) })
+  expect_determined(f, precisions, start)
+}
+
+// Half of these starts have a wrong digit, though it may be beyond their precision.
+fn start_near(edit rng: random.Rng, p: Int, point: Exact) -> Padic {
+  near = point.add(exact(rng.below(2)).mul(model.place(p, rng.below(8))))
+  Padic.from_big_fraction(Prime(p), near.top, near.bottom, rng.between(-3, 9))
+}
+
+test "they give exactly the verdict that they determine" (seed: u64) {
+  var rng = random.new(seed)
+  for p in [2, 3, primes[rng.below(primes.size)]] {
+    roots = random_roots(edit rng, p)
+    start = start_near(edit rng, p, roots[0])
+    _ = try_short_coefficients(edit rng, with_roots(roots), start)
+  }
+}
+
+test "those draws reach each verdict at each degree, from short starts and long ones" {
+  var rng = random.new(1), seen = Set<(Verdict, Int, Bool)>()
+  for _ in 0..1000 {
+    p = rng.between(2, 3)
+    roots = random_roots(edit rng, p)
+    start = start_near(edit rng, p, roots[0])
+    verdict = try_short_coefficients(edit rng, with_roots(roots), start)
+    seen.add((verdict, roots.size, start.precision > 3))
+  }
+
+  expect seen.size == 3 * 5 * 2
 }
 
 test "a cube root is known as far as the number is, and one digit less in base 3" {
