@@ -1,9 +1,9 @@
 import big { Integer }
 import padic { Coefficient, Padic, Polynomial, Prime }
 import random
-import ../core/plain { primes }
+import ../core/plain { power, primes }
 import ./model { Exact, ends_in, exact, known_part }
-import ./root_model { completions, product, roots_near }
+import ./root_model { completions, product, roots_near, substituted, value_at, whole }
 
 fn lifted(coefficients: [Int], prime: Int, start: Str, precision: Int) -> Text {
   "{Polynomial.of_ints(coefficients).lift_root(Padic.parse(Prime(prime), start), precision)}"
@@ -152,6 +152,121 @@ test "those draws reach each verdict at each degree, from short starts and long 
 
   expect seen.size == 3 * 5 * 2
 }
+
+// Roots that aren't fractions
+
+// A polynomial whose roots lie around `origin`. Either they're all p-adic numbers, and `roots` has
+// them to a precision of `searched_digits`, or it's irreducible and `roots` is empty.
+data Factor { coefficients: List<Integer>, origin: Exact, roots: List<Exact> }
+
+const searched_digits = 24
+
+fn random_factor(edit rng: random.Rng, p: Int, origin: Exact) -> Factor {
+  var in_t: List<Integer> = [Integer.from_int(1)], last_digits = List<Int>()
+  match rng.below(3) {
+    // By Eisenstein's criterion, these roots lie in a ramified extension.
+    0 => {
+      for _ in 1..rng.between(2, 4) { in_t.insert(0, Integer.from_int(p * rng.between(-9, 9))) }
+      in_t.insert(0, Integer.from_int(p * (p * rng.between(-9, 9) + rng.between(1, p - 1))))
+    }
+
+    // No digit is a root of this quadratic or cubic, so its roots lie in an unramified one.
+    1 => {
+      degree = rng.between(2, 3)
+      while in_t.size == 1 or next_digit(in_t, p, Integer.from_int(0), 0) is not none {
+        in_t = List.filled_by(degree, _ => Integer.from_int(rng.below(99))) + [Integer.from_int(1)]
+      }
+    }
+
+    // Each root ends in its own digit, and the multiples of p nearly always make it irrational.
+    else => {
+      last_digits = List.filled_by(p, digit => digit)
+      rng.shuffle(edit last_digits)
+      last_digits.truncate(rng.between(2, 4))
+      in_t = with_roots(last_digits.map(digit => exact(digit)))
+      for at in 0..last_digits.size { in_t[at] = in_t[at].add_int(p * rng.between(-999, 999)) }
+    }
+  }
+
+  step = model.place(p, rng.between(-2, 5))
+  Factor {
+    coefficients: substituted(in_t, exact(0).sub(origin).div(step), exact(1).div(step)),
+    origin,
+    roots: last_digits.map(digit => origin.add(step.mul(search_for_root(in_t, p, digit)))),
+  }
+}
+
+// Tries every digit in each place, which shares nothing with Newton's method.
+fn search_for_root(f: [Integer], p: Int, last_digit: Int) -> Exact {
+  var root = Integer.from_int(last_digit)
+  for position in 1..searched_digits + 2 {
+    root = next_digit(f, p, root, position) else panic("a simple root has a next digit")
+  }
+
+  whole(root)
+}
+
+// Returns the root with one more digit, if any fits.
+fn next_digit(f: [Integer], p: Int, root: Integer, position: Size) -> Integer? {
+  for digit in 0..p {
+    longer = root.add(power(p, position).mul_int(digit))
+    if value_at(f, whole(longer)).valuation(p) > position { return longer }
+  }
+
+  none
+}
+
+// An irreducible factor's roots are all equally far from a p-adic number, so its value there tells
+// how far that is.
+fn Factor.has_extension_roots_near(self, start: Padic) -> Bool {
+  degree = @coefficients.size - 1
+  distances = value_at(@coefficients, known_part(start)).div(whole(@coefficients[degree]))
+  @roots.is_empty() and distances.valuation(start.prime.value()) >= degree * start.precision
+}
+
+type Nearby = nothing | one_root | several_roots | extension_roots | both_kinds
+
+fn try_irrational_roots(edit rng: random.Rng, p: Int) -> Nearby {
+  factors = random_roots(edit rng, p).first_items(3).map(at => random_factor(edit rng, p, at))
+  var f: List<Integer> = [Integer.from_int(1)]
+  for factor in factors { f = product(f, factor.coefficients) }
+  start = start_near(edit rng, p, factors[0].roots.first() else factors[0].origin)
+  precision = rng.between(-3, searched_digits)
+  _ = try_short_coefficients(edit rng, f, start)
+
+  roots = factors.flat_map(factor => factor.roots.filter(root => ends_in(root, start)))
+  nearby: Nearby = match (roots.size, factors.any(each => each.has_extension_roots_near(start))) {
+    (0, false) => :nothing
+    (1, false) => :one_root
+    (_, false) => :several_roots
+    (0, true) => :extension_roots
+    (_, true) => :both_kinds
+  }
+
+  match nearby {
+    :nothing => expect of_integers(f).lift_root(start, precision) fails :no_root
+    :one_root => {
+      found = of_integers(f).lift_root(start, precision)
+      expect found.precision == precision and ends_in(roots[0], found)
+    }
+    else => expect of_integers(f).lift_root(start, precision) fails :root_unclear
+  }
+
+  nearby
+}
+
+test "an irrational root is lifted unless another is as close, even in an extension" (seed: u64) {
+  var rng = random.new(seed)
+  for p in [2, 3, 7] { _ = try_irrational_roots(edit rng, p) }
+}
+
+test "those draws reach each mix of nearby roots" {
+  var rng = random.new(1)
+  p = each(2, 3, 7)
+  expect Set.of(List.filled_by(200, _ => try_irrational_roots(edit rng, p))) == Set.of(Nearby.all)
+}
+
+// Fixed cases with p-adic coefficients
 
 test "a cube root is known as far as the number is, and one digit less in base 3" {
   (p, lost) = each((5, 0), (3, 1))
