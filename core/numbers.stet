@@ -1,0 +1,92 @@
+// Congruences and powers of exact integers, in which the claims are written. None of this is built.
+
+pub spec fn congruent(a: Int, b: Int, modulus: Int) -> Bool {
+  opaque
+
+  claim if result { modulus > 0 }
+  claim if a == b and modulus > 0 { result }
+
+  modulus > 0 and (a - b) % modulus == 0
+}
+
+// Returns how many moduli apart two congruent numbers are.
+pub spec fn multiples_between(a: Int, b: Int, modulus: Int) -> Int {
+  opaque
+
+  claim if congruent(a, b, modulus) { a == b + result * modulus }
+
+  if modulus > 0 { (a - b) / modulus } else { 0 }
+}
+
+pub proof fn by_multiple(a: Int, b: Int, modulus: Int, multiple: Int) {
+  require modulus > 0, a == b + multiple * modulus
+  claim congruent(a, b, modulus)
+
+  quotient_bound((a - b).abs(), modulus, multiple.abs())
+}
+
+pub proof fn symmetric(a: Int, b: Int, modulus: Int) {
+  require congruent(a, b, modulus)
+  claim congruent(b, a, modulus)
+
+  by_multiple(b, a, modulus, -multiples_between(a, b, modulus))
+}
+
+pub proof fn transitive(a: Int, b: Int, c: Int, modulus: Int) {
+  require congruent(a, b, modulus), congruent(b, c, modulus)
+  claim congruent(a, c, modulus)
+
+  by_multiple(a, c, modulus, multiples_between(a, b, modulus) + multiples_between(b, c, modulus))
+}
+
+pub proof fn products_agree(a: Int, b: Int, c: Int, d: Int, modulus: Int) {
+  require congruent(a, b, modulus), congruent(c, d, modulus)
+  claim congruent(a * c, b * d, modulus)
+
+  (i, j) = (multiples_between(a, b, modulus), multiples_between(c, d, modulus))
+  multiply_both_sides(a, b + i * modulus, c)
+  multiply_both_sides(c, d + j * modulus, b)
+  by_multiple(a * c, b * d, modulus, i * c + j * b)
+}
+
+pub proof fn to_remainder(a: Int, modulus: Int) {
+  require modulus > 0
+  claim congruent(a % modulus, a, modulus) and congruent(a, a % modulus, modulus)
+
+  by_multiple(a, a % modulus, modulus, a / modulus)
+  symmetric(a, a % modulus, modulus)
+}
+
+// One step of raising to a power from the exponent's top bit down.
+pub proof fn square_and_multiply(base: Int, done: Int, power: Int, square: Int, modulus: Int) {
+  require done >= 0, congruent(power, base.power(done), modulus)
+  require congruent(square, power * power, modulus)
+  claim congruent(square, base.power(2 * done), modulus)
+  claim congruent(square * base, base.power(2 * done + 1), modulus)
+
+  power_of_sum(base, done, done)
+  products_agree(power, base.power(done), power, base.power(done), modulus)
+  transitive(square, power * power, base.power(2 * done), modulus)
+  products_agree(square, base.power(2 * done), base, base, modulus)
+}
+
+// The bits of an exponent from this one up.
+pub spec fn bits_from(exponent: u64, bit: Int) -> Int {
+  opaque
+
+  claim result >= 0
+
+  if 0 <= bit < 64 { exponent >> bit } else { 0 }
+}
+
+pub proof fn all_bits(exponent: u64) {
+  claim bits_from(exponent, 0) == exponent and bits_from(exponent, exponent.bit_width()) == 0
+  claim exponent == 0 or bits_from(exponent, exponent.bit_width() - 1) == 1
+}
+
+pub proof fn next_bit(exponent: u64, bit: Int) {
+  require 0 <= bit < 64
+  claim bits_from(exponent, bit) == 2 * bits_from(exponent, bit + 1) + ((exponent >> bit) & 1) by {
+    cases bit
+  }
+}
