@@ -62,6 +62,8 @@ pub fn Padic.parse(prime: Prime, text: Str) -> Padic fails Problem {
 
 // Returns the digits with the lowest first.
 fn read_digits(prime: Prime, text: Str) -> List<u64> fails Problem {
+  claim if succeeds { values.all_below(result, prime.radix.prime) }
+
   var digits = List<u64>()
   if prime.has_symbols() {
     for symbol in text.bytes { digits.push(u64(symbol.to_digit(36) else fail :malformed)) }

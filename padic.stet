@@ -12,6 +12,7 @@ import big { Integer, Nat }
 import ./core/integers
 import ./core/products
 import ./core/radix { Radix }
+import ./core/values
 import ./core/word
 import ./core/word_roots
 
@@ -78,6 +79,7 @@ pub type Padic {
     precision - valuation <= 1 << 56,
     precision - valuation <= words.size * prime.radix.digits_per_word,
     valuation == precision or (words.size > 0 and words[0] % prime.radix.prime != 0)
+  claim @prime.radix.holds(@words)
 
 pub Padic is Equal
 
@@ -150,6 +152,7 @@ fn whole_magnitude(prime: Prime, n: Integer) -> Padic {
 // Makes a value from digits that start at position `lowest`, and may begin with zeros.
 fn from_words(prime: Prime, take words: List<u64>, lowest: Position, precision: Position) -> Padic {
   require lowest <= precision
+  proved require prime.radix.holds(words)
   claim result.precision == precision and result.prime == prime
 
   radix = prime.radix

@@ -1,9 +1,14 @@
 // Converts between big integers, which are binary, and words in another base.
+
+part proofs/integers
+
 import big { Nat }
+import ./values
 
 // Returns a number's words, lowest first. There may be zeros at the top.
 pub fn to_words(n: Nat, base: u64) -> List<u64> {
   require base >= 2
+  claim values.all_below(result, base) and values.value_of(result, base) == n.value()
 
   if n.to_u64() is some(small) and small < base { return [small] }
 
@@ -11,18 +16,47 @@ pub fn to_words(n: Nat, base: u64) -> List<u64> {
   // short division for each word.
   var powers: List<Nat> = [Nat.from_u64(base)]
   while powers.last() is some(top) and 2 * (top.bit_length() - 1) < n.bit_length() {
+    invariant powers.size > 0 and powers[0].value() == base
+    invariant every at in 1..powers.size { powers[at].value() == square(powers[at - 1]) }
+
     powers.push(top.mul(top))
   }
 
   var pieces: List<Nat> = [n]
-  for _, power in reverse powers { pieces = pieces.flat_map(piece => halves(piece, power)) }
+  proof below_square(n, powers[powers.size - 1])
+  for at, power in reverse powers {
+    invariant are_digits(pieces, if at == 0 { base } else { square(powers[at - 1]) }, n.value())
 
-  pieces.map(piece => piece.to_u64() else panic("each piece is below the base"))
+    pieces = halved(pieces, power)
+  }
+
+  words = pieces.map(piece => piece.to_u64() else panic("each piece is below the base"))
+  proof pieces_are_words(pieces, words, base)
+  words
 }
 
-fn halves(n: Nat, power: Nat) -> List<Nat> {
-  division = n.div_rem(power) else panic("a power of the base isn't 0")
-  [division.remainder, division.quotient]
+fn halved(pieces: [Nat], power: Nat) -> List<Nat> {
+  proved require every at in 0..pieces.size { pieces[at].value() < square(power) }
+  claim are_digits(result, power.value(), joined(pieces, square(power)))
+
+  var halves = List<Nat>()
+  for at, piece in pieces {
+    invariant halves.size == 2 * at
+    invariant are_digits(halves, power.value(), joined(pieces[..at], square(power)))
+
+    spec before = halves
+    division = piece.div_rem(power) else panic("a power of the base isn't 0")
+    halves.push(division.remainder)
+    halves.push(division.quotient)
+    proof {
+      quotient_bound(piece.value(), power.value(), power.value())
+      prove halves[..2 * at] == before and pieces[..at + 1][..at] == pieces[..at]
+      prove halves[2 * at].value() + power.value() * halves[2 * at + 1].value() == piece.value()
+      two_more_pieces(halves, power.value(), at)
+    }
+  }
+
+  halves
 }
 
 pub fn from_words(words: [u64], base: u64) -> Nat {

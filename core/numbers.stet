@@ -90,3 +90,35 @@ pub proof fn next_bit(exponent: u64, bit: Int) {
     cases bit
   }
 }
+
+pub proof fn sums_agree(a: Int, b: Int, c: Int, d: Int, modulus: Int) {
+  require congruent(a, b, modulus), congruent(c, d, modulus)
+  claim congruent(a + c, b + d, modulus) and congruent(a - c, b - d, modulus)
+
+  (i, j) = (multiples_between(a, b, modulus), multiples_between(c, d, modulus))
+  by_multiple(a + c, b + d, modulus, i + j)
+  by_multiple(a - c, b - d, modulus, i - j)
+}
+
+pub proof fn same_remainder(a: Int, b: Int, modulus: Int) {
+  require congruent(a, b, modulus), a >= 0, b >= 0
+  claim a % modulus == b % modulus
+  claim if a < modulus { a == b % modulus }
+
+  division_is_unique(a, modulus, b / modulus + multiples_between(a, b, modulus), b % modulus)
+}
+
+// Numbers that share their lowest `many` digits share their lowest `few`.
+pub proof fn fewer_digits(a: Int, b: Int, base: Int, many: Int, few: Int) {
+  require base >= 1, few <= many, congruent(a, b, base.power(many))
+  claim congruent(a, b, base.power(few))
+
+  if few <= 0 {
+    by_multiple(a, b, 1, a - b)
+  } else {
+    multiple = multiples_between(a, b, base.power(many))
+    power_of_sum(base, few, many - few)
+    multiply_both_sides(base.power(many), base.power(few) * base.power(many - few), multiple)
+    by_multiple(a, b, base.power(few), multiple * base.power(many - few))
+  }
+}

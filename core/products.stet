@@ -2,6 +2,7 @@
 // as are wanted, since a result's low words never depend on its operands' higher ones.
 import ./convolution { Columns }
 import ./radix { Radix, word_at }
+import ./values { all_below }
 import ./word { Divisor, Sum }
 
 // Long multiplication is faster than transforms if either side has fewer words than this.
@@ -12,6 +13,8 @@ const min_newton_words = 500
 
 // Returns the lowest `size` words of a * b.
 pub fn multiply(radix: Radix, a: [u64], b: [u64], size: Size) -> List<u64> {
+  claim radix.holds(result) and result.size == size
+
   var out = List.filled(size, u64(0))
   _ = multiply_into(edit out, radix.base, significant(a, size), significant(b, size))
   out
@@ -20,7 +23,9 @@ pub fn multiply(radix: Radix, a: [u64], b: [u64], size: Size) -> List<u64> {
 // Returns the `size` words q for which b * q ends in the same words as a. The lowest digit of b
 // can't be zero.
 pub fn divide(radix: Radix, a: [u64], b: [u64], size: Size) -> List<u64> {
+  proved require radix.holds(a)
   decreases size
+  claim radix.holds(result) and result.size == size
 
   divisor = significant(b, size)
   if divisor.size < min_newton_words { return long_divide(radix, a, divisor, size) }
@@ -39,9 +44,13 @@ pub fn divide(radix: Radix, a: [u64], b: [u64], size: Size) -> List<u64> {
 // Returns the lowest `size` words of a^exponent.
 pub fn raise(radix: Radix, a: [u64], exponent: u64, size: Size) -> List<u64> {
   require exponent >= 1
+  proved require radix.holds(a)
+  claim radix.holds(result) and result.size == size
 
   var out = radix.resized(a, size * radix.digits_per_word)
   for bit in reverse 0..exponent.bit_width() - 1 {
+    invariant radix.holds(out) and out.size == size
+
     out = multiply(radix, out, out, size)
     if ((exponent >> bit) & 1) == 1 { out = multiply(radix, out, a, size) }
   }
@@ -62,6 +71,7 @@ fn significant(words: [u64], size: Size) -> [u64] {
 fn multiply_into(edit out: [u64], base: Divisor, a: [u64], b: [u64]) -> Sum {
   require a.size <= out.size, b.size <= out.size
   decreases out.size
+  claim all_below(out, base.value)
 
   if min(a.size, b.size) < min_transform_words { return long_multiply(edit out, base, a, b) }
 
@@ -77,6 +87,8 @@ fn multiply_into(edit out: [u64], base: Divisor, a: [u64], b: [u64]) -> Sum {
 
   columns = Columns.of(a, b, size)
   for column in spoiled..out.size {
+    invariant all_below(out[..column], base.value)
+
     if column < count { columns.add_to(edit sum, column) }
     out[column] = sum.pop_word(base)
   }
@@ -86,8 +98,12 @@ fn multiply_into(edit out: [u64], base: Divisor, a: [u64], b: [u64]) -> Sum {
 
 // Each column's products are added up in binary, so the base is divided out only once a column.
 fn long_multiply(edit out: [u64], base: Divisor, a: [u64], b: [u64]) -> Sum {
+  claim all_below(out, base.value)
+
   var sum = Sum {}
   for column in 0..out.size {
+    invariant all_below(out[..column], base.value)
+
     add_column(edit sum, a, b, column)
     out[column] = sum.pop_word(base)
   }
@@ -97,10 +113,14 @@ fn long_multiply(edit out: [u64], base: Divisor, a: [u64], b: [u64]) -> Sum {
 
 // Each word of the quotient is the one that makes the next column of b * q come out as in a.
 fn long_divide(radix: Radix, a: [u64], b: [u64], size: Size) -> List<u64> {
+  claim radix.holds(result) and result.size == size
+
   base = radix.base
   inverse = invert_word(radix, b[0])
   var quotient = List.filled(size, u64(0)), sum = Sum {}
   for column in 0..size {
+    invariant radix.holds(quotient)
+
     add_column(edit sum, quotient[..column], b, column)
     missing = base.sub_mod(word_at(a, column), sum.pop_word(base))
     next = base.mul_mod(missing, inverse)

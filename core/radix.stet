@@ -3,6 +3,11 @@
 // A word holds as many digits as fit below 2^63, so it's one digit in a larger base, which is a
 // power of the prime. Arithmetic then works a word at a time, and reading a digit needs no
 // conversion. The spare bit lets two words be added without overflow.
+
+part proofs/radix
+
+import ./numbers { congruent }
+import ./values { word_or_zero }
 import ./word { Divisor }
 
 const max_base: u64 = 1 << 63
@@ -12,14 +17,39 @@ pub type Radix {
   pub readonly digits_per_word: DigitsPerWord,
   pub readonly base: Divisor,
 } where 2 <= prime < max_base
+  claim @base.value == Int(@prime).power(@digits_per_word)
+  claim @prime <= @base.value <= max_base and @base.value * @prime > max_base
 
 type DigitsPerWord = Int where 1 <= it <= 63
 
+// What a digit, or a word, at this position is worth.
+pub spec fn Radix.place(self, at: Int) -> Int { Int(@prime).power(at) }
+pub spec fn Radix.word_place(self, at: Int) -> Int { Int(@base.value).power(at) }
+
+pub spec fn Radix.holds(self, words: [u64]) -> Bool { values.all_below(words, @base.value) }
+pub spec fn Radix.value(self, words: [u64]) -> Int { values.value_of(words, @base.value) }
+
+pub spec fn Radix.low_value(self, words: [u64], size: Int) -> Int {
+  values.low_value(words, @base.value, size)
+}
+
+// The words are the lowest digits of n, with zeros above them in the top word.
+pub spec fn Radix.spells(self, words: [u64], n: Int, digits: Int) -> Bool {
+  @holds(words)
+    and words.size == digits.ceil_div(@digits_per_word)
+    and @value(words) < @place(digits)
+    and congruent(@value(words), n, @place(digits))
+}
+
 pub fn Radix.new(prime: u64) -> Radix {
   require 2 <= prime < max_base
+  claim result.prime == prime
 
   var base = prime, digits_per_word = 1
   while base <= max_base / prime {
+    invariant base == Int(prime).power(digits_per_word) and digits_per_word >= 1
+    invariant prime <= base <= max_base
+
     base *= prime
     digits_per_word += 1
   }
@@ -29,8 +59,16 @@ pub fn Radix.new(prime: u64) -> Radix {
 
 pub fn Radix.words_for(self, digits: Size) -> Size { digits.ceil_div(@digits_per_word) }
 
+inline fn Radix.power(self, exponent: Int) -> u64 {
+  proved require 0 <= exponent <= @digits_per_word
+  claim result == @place(exponent)
+
+  proof word_has_room(self, exponent)
+  @prime.pow(exponent)
+}
+
 pub fn Radix.digit(self, words: [u64], at: Size) -> u64 {
-  words[at / @digits_per_word] / @prime.pow(at % @digits_per_word) % @prime
+  words[at / @digits_per_word] / @power(at % @digits_per_word) % @prime
 }
 
 // Returns the lowest digits, one in each item.
@@ -51,43 +89,82 @@ pub fn Radix.unpack(self, words: [u64], count: Size) -> List<u64> {
 }
 
 pub fn Radix.pack(self, digits: [u64]) -> List<u64> {
-  digits.chunks(@digits_per_word).map(chunk => {
-    var word: u64 = 0
-    for _, digit in reverse chunk { word = word * @prime + digit }
-    word
+  proved require values.all_below(digits, @prime)
+  claim @holds(result)
+
+  List.filled_by(@words_for(digits.size), at => {
+    @pack_word(digits[at * @digits_per_word..].first_items(@digits_per_word))
   })
+}
+
+fn Radix.pack_word(self, digits: [u64]) -> u64 {
+  proved require values.all_below(digits, @prime), digits.size <= @digits_per_word
+  claim result < @base.value
+
+  proof word_has_room(self, digits.size)
+  var word: u64 = 0
+  for at, digit in reverse digits {
+    invariant word < @place(digits.size - at)
+
+    proof scaling_keeps_order(word, @place(digits.size - at - 1), @prime)
+    word = word * @prime + digit
+  }
+
+  word
 }
 
 // Drops the higher digits or adds zeros, to leave this many.
 pub fn Radix.resize(self, edit words: List<u64>, digits: Size) {
+  proved require @holds(words)
+  claim @spells(words, @value(old words), digits)
+
   size = @words_for(digits)
   words.truncate(size)
   words.grow_to(size, 0)
   in_top_word = digits % @digits_per_word
-  if in_top_word > 0 { words[size - 1] %= @prime.pow(in_top_word) }
+  if in_top_word > 0 { words[size - 1] %= @power(in_top_word) }
+  proof top_word_is_cut(self, old words, words, digits)
 }
 
 // Returns the lowest digits, with zeros above them if there are too few.
 pub fn Radix.resized(self, words: [u64], digits: Size) -> List<u64> {
+  proved require @holds(words)
+  claim @spells(result, @value(words), digits)
+
   var out = copy words.first_items(@words_for(digits))
+  spec (size, kept) = (@words_for(digits), @value(out))
+  proof {
+    values.same_words(out, words, @base.value, size)
+    values.low_words_agree(out, @base.value, size)
+    values.low_words_agree(words, @base.value, size)
+    words_cover_digits(self, kept, @value(words), size, digits)
+  }
+
   @resize(edit out, digits)
+  proof numbers.transitive(@value(out), kept, @value(words), @place(digits))
   out
 }
 
 // Returns the lowest digits of the number times prime^places.
 pub fn Radix.shifted_left(self, words: [u64], places: Int, digits: Size) -> List<u64> {
   require places >= 0
+  proved require @holds(words)
+  claim @holds(result)
 
   if places == 0 { return @resized(words, digits) }
   var out = List.filled(@words_for(digits), u64(0))
   if places >= digits { return out }
   skipped = places / @digits_per_word
   within_word = places % @digits_per_word
-  staying = Divisor(@prime.pow(@digits_per_word - within_word))
-  scale = @prime.pow(within_word)
+  staying = Divisor(@power(@digits_per_word - within_word))
+  scale = @power(within_word)
+  proof word_has_room(self, within_word)
   var spilled: u64 = 0
   for at in 0..out.size - skipped {
+    invariant @holds(out) and spilled < scale
+
     (high, low) = staying.divide(0, word_at(words, at))
+    proof parts_fit(word_or_zero(words, at), high, low, staying.value, scale)
     out[skipped + at] = low * scale + spilled
     spilled = high
   }
@@ -98,14 +175,21 @@ pub fn Radix.shifted_left(self, words: [u64], places: Int, digits: Size) -> List
 
 // Drops the lowest digits.
 pub fn Radix.shift_right(self, edit words: List<u64>, places: Size) {
+  proved require @holds(words)
+  claim @holds(words)
+
   words.remove_range(0, places / @digits_per_word)
   within_word = places % @digits_per_word
   if within_word == 0 { return }
-  leaving = Divisor(@prime.pow(within_word))
-  scale = @prime.pow(@digits_per_word - within_word)
+  leaving = Divisor(@power(within_word))
+  scale = @power(@digits_per_word - within_word)
+  proof word_has_room(self, within_word)
   var spilled: u64 = 0
   for at in reverse 0..words.size {
+    invariant @holds(words) and spilled < leaving.value
+
     (high, low) = leaving.divide(0, words[at])
+    proof parts_fit(words[at], high, spilled, leaving.value, scale)
     words[at] = spilled * scale + high
     spilled = low
   }
@@ -135,30 +219,75 @@ pub fn Radix.zeros_in(self, number: u64) -> Size {
 // The next three change `words` in place, and drop what's carried out of its top word.
 
 pub fn Radix.add(self, edit words: [u64], other: [u64]) {
+  proved require @holds(words), @holds(other)
+  claim @holds(words)
+  claim congruent(@value(words), @value(old words) + @value(other), @word_place(words.size))
+
   base = @base.value
   var carry: u64 = 0
   for at, edit word in words {
+    invariant carry <= 1 and @holds(words)
+    invariant every later in at..words.size { words[later] == (old words)[later] }
+    invariant @low_value(words, at) + carry * @word_place(at)
+      == @low_value(old words, at) + @low_value(other, at)
+
+    spec before = words
     total = word +% word_at(other, at) +% carry
     carry = u64(total >= base)
     word = min(total, total -% base)
+    proof values.next_word(before, words, base, at)
+    proof multiply_both_sides(word + carry * base, total, @word_place(at))
   }
+
+  proof carry_is_dropped(self, @value(words), @value(old words), 1, other, words.size, carry)
 }
 
 pub fn Radix.subtract(self, edit words: [u64], other: [u64]) {
+  proved require @holds(words), @holds(other)
+  claim @holds(words)
+  claim congruent(@value(words), @value(old words) - @value(other), @word_place(words.size))
+
   var borrow: u64 = 0
   for at, edit word in words {
+    invariant borrow <= 1 and @holds(words)
+    invariant every later in at..words.size { words[later] == (old words)[later] }
+    invariant @low_value(words, at) - borrow * @word_place(at)
+      == @low_value(old words, at) - @low_value(other, at)
+
+    spec (before, difference) = (words, word - word_or_zero(other, at) - borrow)
     (word, borrow) = @subtract_word(word, word_at(other, at) +% borrow)
+    proof values.next_word(before, words, @base.value, at)
+    proof multiply_both_sides(word - borrow * @base.value, difference, @word_place(at))
   }
+
+  proof carry_is_dropped(self, @value(words), @value(old words), -1, other, words.size, borrow)
 }
 
 pub fn Radix.negate(self, edit words: [u64]) {
+  proved require @holds(words)
+  claim @holds(words) and congruent(@value(words), -@value(old words), @word_place(words.size))
+
   var borrow: u64 = 0
-  for edit word in words { (word, borrow) = @subtract_word(0, word +% borrow) }
+  for at, edit word in words {
+    invariant borrow <= 1 and @holds(words)
+    invariant every later in at..words.size { words[later] == (old words)[later] }
+    invariant @low_value(words, at) - borrow * @word_place(at) == -@low_value(old words, at)
+
+    spec (before, difference) = (words, 0 - Int(word) - borrow)
+    (word, borrow) = @subtract_word(0, word +% borrow)
+    proof values.next_word(before, words, @base.value, at)
+    proof multiply_both_sides(word - borrow * @base.value, difference, @word_place(at))
+  }
+
+  proof numbers.by_multiple(@value(words), -@value(old words), @word_place(words.size), borrow)
 }
 
 // Returns the difference and the borrow. A difference that wrapped is the larger of the two
 // choices, so `min` picks the right one without a branch.
 inline fn Radix.subtract_word(self, a: u64, b: u64) -> (u64, u64) {
+  proved require a < @base.value, b <= @base.value
+  claim result.1 == Int(a < b) and result.0 == if a < b { a - b + @base.value } else { a - b }
+
   difference = a -% b
   (min(difference, difference +% @base.value), u64(a < b))
 }

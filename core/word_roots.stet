@@ -9,6 +9,8 @@ pub fn is_square(prime: Divisor, digit: u64) -> Bool { prime.pow_mod(digit, prim
 // it's the one whose lowest digit is smaller, or in base 2 the one that ends in 01. In base 2 its
 // top digit isn't determined, and may be wrong.
 pub fn root_of_word(radix: Radix, word: u64) -> u64 {
+  claim result < radix.base.value
+
   base = radix.base
   var inverse: u64 = 1
   if radix.prime != 2 {
