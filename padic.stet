@@ -79,7 +79,8 @@ pub type Padic {
     precision - valuation <= 1 << 56,
     precision - valuation <= words.size * prime.radix.digits_per_word,
     valuation == precision or (words.size > 0 and words[0] % prime.radix.prime != 0)
-  claim @prime.radix.holds(@words)
+  // So each value has only one spelling, which `==` relies on.
+  claim @prime.radix.spells(@words, @prime.radix.value(@words), @precision - @valuation)
 
 pub Padic is Equal
 
@@ -158,10 +159,7 @@ fn from_words(prime: Prime, take words: List<u64>, lowest: Position, precision: 
   radix = prime.radix
   radix.resize(edit words, precision - lowest)
   zeros = radix.lowest_nonzero(words) else return Padic.zero(prime, precision)
-  if zeros > 0 {
-    radix.shift_right(edit words, zeros)
-    words.truncate(radix.words_for(precision - lowest - zeros))
-  }
+  if zeros > 0 { radix.drop_zeros(edit words, zeros, precision - lowest) }
 
   Padic { prime, valuation: lowest + zeros, precision, words }
 }
@@ -200,6 +198,8 @@ pub fn Padic.truncate(self, precision: Position) -> Padic {
 // Forgets digits, or makes up zeros for those that aren't known. So a caller that raises the
 // precision has to have its own reason to trust what it returns.
 fn Padic.with_precision(self, precision: Position) -> Padic {
+  claim result.precision == precision and result.prime == @prime
+
   if precision <= @valuation or @looks_zero() { return Padic.zero(@prime, precision) }
   words = @prime.radix.resized(@words, precision - @valuation)
   Padic { prime: @prime, valuation: @valuation, precision, words }
@@ -224,14 +224,14 @@ pub fn Padic.neg(self) -> Padic {
 // with fewer significant digits than either.
 pub fn Padic.add(self, other: Padic) -> Padic {
   require @prime == other.prime
-  claim result.precision == min(@precision, other.precision)
+  claim result.precision == min(@precision, other.precision) and result.prime == @prime
 
   @combine(other, (edit words, others) => @prime.radix.add(edit words, others))
 }
 
 pub fn Padic.sub(self, other: Padic) -> Padic {
   require @prime == other.prime
-  claim result.precision == min(@precision, other.precision)
+  claim result.precision == min(@precision, other.precision) and result.prime == @prime
 
   @combine(other, (edit words, others) => @prime.radix.subtract(edit words, others))
 }

@@ -49,6 +49,8 @@ pub fn Padic.sqrt(self) -> Padic fails Problem {
 // Newton's method, from a root of one word. The precisions are found by halving the final one, so
 // no step works out digits that the next won't need.
 fn root_of_unit(unit: Padic) -> Padic fails Problem {
+  claim if succeeds { result.prime == unit.prime }
+
   radix = unit.prime.radix
   lost = Int(radix.prime == 2)  // Each step divides by 2, which in base 2 costs a digit.
   var precisions = List<Position>(), precision = unit.precision - lost
@@ -61,6 +63,8 @@ fn root_of_unit(unit: Padic) -> Padic fails Problem {
 
   var root = from_words(unit.prime, [word_roots.root_of_word(radix, unit.words[0])], 0, precision)
   for _, next in reverse precisions {
+    invariant root.prime == unit.prime
+
     guess = root.with_precision(next + lost)
     root = guess.add(unit.sub(guess.mul(guess)).div(guess.add(guess)))
   }

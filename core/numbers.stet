@@ -1,4 +1,5 @@
 // Congruences and powers of exact integers, in which the claims are written. None of this is built.
+import big
 
 pub spec fn congruent(a: Int, b: Int, modulus: Int) -> Bool {
   opaque
@@ -121,4 +122,61 @@ pub proof fn fewer_digits(a: Int, b: Int, base: Int, many: Int, few: Int) {
     multiply_both_sides(base.power(many), base.power(few) * base.power(many - few), multiple)
     by_multiple(a, b, base.power(few), multiple * base.power(many - few))
   }
+}
+
+// Digits
+
+pub spec fn digit_of(n: Int, base: Int, at: Int) -> Int {
+  opaque
+
+  require base >= 1
+
+  n / base.power(at) % base
+}
+
+pub proof fn digit_is_between(n: Int, base: Int, at: Int, low: Int, digit: Int, high: Int) {
+  require 0 <= digit < base, 0 <= low < base.power(at), n >= 0
+  require n == low + base.power(at) * (digit + base * high)
+  claim digit_of(n, base, at) == digit
+
+  division_is_unique(n, base.power(at), digit + base * high, low)
+  division_is_unique(digit + base * high, base, high, digit)
+}
+
+pub proof fn same_digit(a: Int, b: Int, base: Int, digits: Int, at: Int) {
+  require a >= 0, b >= 0, base >= 1, 0 <= at < digits, congruent(a, b, base.power(digits))
+  claim digit_of(a, base, at) == digit_of(b, base, at)
+
+  place = base.power(at)
+  fewer_digits(a, b, base, digits, at + 1)
+  multiple = multiples_between(a, b, base * place)
+  multiply_both_sides(b / place, b / place % base + base * (b / place / base), place)
+  digit_is_between(a, base, at, b % place, b / place % base, b / place / base + multiple)
+}
+
+pub proof fn digit_is_shifted(low: Int, high: Int, base: Int, places: Int, at: Int) {
+  require base >= 1, places >= 0, at >= 0, 0 <= low < base.power(places), high >= 0
+  claim digit_of(low + base.power(places) * high, base, places + at) == digit_of(high, base, at)
+
+  n = low + base.power(places) * high
+  power_of_sum(base, places, at)
+  division_is_unique(n, base.power(places), high, low)
+  big.division_by_product(n, base.power(places), base.power(at))
+}
+
+// How many times p divides n, and what's left of n without those factors.
+pub spec fn valuation_of(n: Int, p: Int) -> Int {
+  require p >= 2
+  decreases n.abs()
+  claim result >= 0
+
+  if n == 0 or n % p != 0 { 0 } else { 1 + valuation_of(n / p, p) }
+}
+
+pub spec fn unit_of(n: Int, p: Int) -> Int {
+  require p >= 2
+  decreases n.abs()
+  claim n == result * p.power(valuation_of(n, p)) and (n == 0 or result % p != 0)
+
+  if n == 0 or n % p != 0 { n } else { unit_of(n / p, p) }
 }

@@ -6,9 +6,10 @@
 
 part proofs/radix
 
-import ./numbers { congruent }
+import big
+import ./numbers { congruent, digit_of }
 import ./values { word_or_zero }
-import ./word { Divisor }
+import ./word { Divisor, product_splits }
 
 const max_base: u64 = 1 << 63
 
@@ -68,17 +69,41 @@ inline fn Radix.power(self, exponent: Int) -> u64 {
 }
 
 pub fn Radix.digit(self, words: [u64], at: Size) -> u64 {
+  proved require @holds(words), at < words.size * @digits_per_word
+  claim result == digit_of(@value(words), @prime, at)
+
+  proof quotient_bound(at, @digits_per_word, words.size)
+  proof digit_of_word(self, words, at / @digits_per_word, at % @digits_per_word)
   words[at / @digits_per_word] / @power(at % @digits_per_word) % @prime
 }
 
 // Returns the lowest digits, one in each item.
 pub fn Radix.unpack(self, words: [u64], count: Size) -> List<u64> {
+  proved require @holds(words), @words_for(count) <= words.size
+  claim result.size == count
+  claim every at in 0..count { result[at] == digit_of(@value(words), @prime, at) }
+
   var digits = List.filled(@words_for(count) * @digits_per_word, u64(0))
   for at, word in words[..@words_for(count)] {
+    invariant every done in 0..min(at * @digits_per_word, digits.size) {
+      digits[done] == digit_of(@value(words), @prime, done)
+    }
+
+    proof first_fraction(self, word, @base.divide(word, 0).0, @base.divide(word, 0).1)
+    proof scaling_keeps_order(at, @words_for(count), @digits_per_word)
+
     // This is word / base in binary, rounded up by less than its last digit is worth. Each
     // multiplication by the prime then brings out the next digit, with no division.
     var fraction = @base.divide(word, 0).0 + 1
     for position in reverse 0..@digits_per_word {
+      invariant is_fraction(fraction, word, @prime, position)
+      invariant every done in 0..(at + 1) * @digits_per_word {
+        0 <= done - at * @digits_per_word < position
+          or digits[done] == digit_of(@value(words), @prime, done)
+      }
+
+      proof next_fraction(fraction, word, @prime, position)
+      proof digit_of_word(self, words, at, position)
       digits[at * @digits_per_word + position] = fraction.mul_high(@prime)
       fraction = fraction *% @prime
     }
@@ -90,22 +115,27 @@ pub fn Radix.unpack(self, words: [u64], count: Size) -> List<u64> {
 
 pub fn Radix.pack(self, digits: [u64]) -> List<u64> {
   proved require values.all_below(digits, @prime)
-  claim @holds(result)
+  claim @holds(result) and @value(result) == values.value_of(digits, @prime)
 
-  List.filled_by(@words_for(digits.size), at => {
+  words = List.filled_by(@words_for(digits.size), at => {
     @pack_word(digits[at * @digits_per_word..].first_items(@digits_per_word))
   })
+
+  proof packed_value(self, digits, words, words.size)
+  proof values.low_words_agree(digits, @prime, words.size * @digits_per_word)
+  words
 }
 
 fn Radix.pack_word(self, digits: [u64]) -> u64 {
   proved require values.all_below(digits, @prime), digits.size <= @digits_per_word
-  claim result < @base.value
+  claim result < @base.value and result == values.value_of(digits, @prime)
 
   proof word_has_room(self, digits.size)
   var word: u64 = 0
   for at, digit in reverse digits {
-    invariant word < @place(digits.size - at)
+    invariant word < @place(digits.size - at) and word == values.value_of(digits[at..], @prime)
 
+    proof values.lowest_word(digits[at..], @prime)
     proof scaling_keeps_order(word, @place(digits.size - at - 1), @prime)
     word = word * @prime + digit
   }
@@ -149,36 +179,82 @@ pub fn Radix.resized(self, words: [u64], digits: Size) -> List<u64> {
 pub fn Radix.shifted_left(self, words: [u64], places: Int, digits: Size) -> List<u64> {
   require places >= 0
   proved require @holds(words)
-  claim @holds(result)
+  claim @spells(result, @value(words) * @place(places), digits)
 
   if places == 0 { return @resized(words, digits) }
   var out = List.filled(@words_for(digits), u64(0))
-  if places >= digits { return out }
+  if places >= digits {
+    proof values.zeros_between(out, @base.value, 0, out.size)
+    proof low_digits_are_zero(self, @value(words), places, digits)
+    return out
+  }
+
   skipped = places / @digits_per_word
   within_word = places % @digits_per_word
   staying = Divisor(@power(@digits_per_word - within_word))
   scale = @power(within_word)
   proof word_has_room(self, within_word)
   var spilled: u64 = 0
+  prove skipped <= out.size
+  proof values.zeros_between(out, @base.value, 0, skipped)
   for at in 0..out.size - skipped {
     invariant @holds(out) and spilled < scale
+    invariant @low_value(out, skipped + at) + spilled * @word_place(skipped + at)
+      == @low_value(words, at) * scale * @word_place(skipped)
 
+    spec before = out
     (high, low) = staying.divide(0, word_at(words, at))
     proof parts_fit(word_or_zero(words, at), high, low, staying.value, scale)
     out[skipped + at] = low * scale + spilled
+    proof {
+      values.next_word(before, out, @base.value, skipped + at)
+      power_of_sum(@base.value, skipped, at)
+      multiply_both_sides(high * staying.value + low, word_or_zero(words, at), scale)
+      multiply_both_sides(
+        out[skipped + at] + high * @base.value,
+        word_or_zero(words, at) * scale + spilled,
+        @word_place(skipped + at),
+      )
+    }
+
     spilled = high
   }
 
+  spec (shifted, wanted) = (@value(out), @value(words) * @place(places))
+  proof shifted_words_agree(self, out, words, places, spilled)
+  proof words_cover_digits(self, shifted, wanted, out.size, digits)
   @resize(edit out, digits)
+  proof numbers.transitive(@value(out), shifted, wanted, @place(digits))
   out
 }
 
 // Drops the lowest digits.
 pub fn Radix.shift_right(self, edit words: List<u64>, places: Size) {
-  proved require @holds(words)
-  claim @holds(words)
+  proved require @holds(words), places / @digits_per_word <= words.size
+  claim @holds(words) and @value(words) == @value(old words) / @place(places)
+  claim words.size == (old words).size - places / @digits_per_word
 
+  spec skipped = places / @digits_per_word
   words.remove_range(0, places / @digits_per_word)
+  spec kept = words
+  proof {
+    prove kept == (old words)[skipped..]
+    values.splits(old words, @base.value, skipped, (old words).size)
+    values.bounded(old words, @base.value, skipped)
+    division_is_unique(
+      @value(old words),
+      @word_place(skipped),
+      @value(kept),
+      @low_value(old words, skipped),
+    )
+    place_splits(self, places)
+    big.division_by_product(
+      @value(old words),
+      @word_place(skipped),
+      @place(places % @digits_per_word),
+    )
+  }
+
   within_word = places % @digits_per_word
   if within_word == 0 { return }
   leaving = Divisor(@power(within_word))
@@ -187,28 +263,71 @@ pub fn Radix.shift_right(self, edit words: List<u64>, places: Size) {
   var spilled: u64 = 0
   for at in reverse 0..words.size {
     invariant @holds(words) and spilled < leaving.value
+    invariant every lower in 0..at { words[lower] == kept[lower] }
+    invariant @value(words[at..]) * leaving.value + spilled == @value(kept[at..])
 
+    spec higher = words[at + 1..]
     (high, low) = leaving.divide(0, words[at])
     proof parts_fit(words[at], high, spilled, leaving.value, scale)
     words[at] = spilled * scale + high
+    proof {
+      prove words[at..][1..] == higher and kept[at..][1..] == kept[at + 1..]
+      values.lowest_word(words[at..], @base.value)
+      values.lowest_word(kept[at..], @base.value)
+      prove words[at] * leaving.value + low == spilled * @base.value + kept[at]
+      multiply_both_sides(
+        @value(higher) * leaving.value + spilled,
+        @value(kept[at + 1..]),
+        @base.value,
+      )
+    }
+
     spilled = low
   }
+
+  proof division_is_unique(@value(kept), leaving.value, @value(words), spilled)
+}
+
+// Drops some of the zeros that end a number of this many digits.
+pub fn Radix.drop_zeros(self, edit words: List<u64>, zeros: Size, digits: Size) {
+  proved require @spells(words, @value(words), digits),
+    @value(words) > 0,
+    @value(words) % @place(zeros) == 0
+  claim zeros < digits and @spells(words, @value(words), digits - zeros)
+  claim @value(words) * @place(zeros) == @value(old words)
+
+  proof zeros_leave_digits(self, @value(words), zeros, digits)
+  @shift_right(edit words, zeros)
+  spec before = words
+  words.truncate(@words_for(digits - zeros))
+  proof top_words_are_zero(self, before, words, digits - zeros)
 }
 
 // Returns the position of the lowest digit that isn't zero.
 pub fn Radix.lowest_nonzero(self, words: [u64]) -> Size? {
+  proved require @holds(words)
+  claim (result is none) == (@value(words) == 0)
+  claim if result is some(zeros) { @value(words) % @place(zeros) == 0 }
+
+  proof if words.all(word => word == 0) { values.zeros_between(words, @base.value, 0, words.size) }
   at = try words.find_where(word => word != 0)
+  proof ends_in_zeros(self, words, at)
   at * @digits_per_word + @zeros_in(words[at])
 }
 
 // Returns how many times the prime divides a number.
 pub fn Radix.zeros_in(self, number: u64) -> Size {
   require number != 0
+  claim result == numbers.valuation_of(number, @prime) and result < 64
 
   var rest = number, zeros = 0
   while rest % @prime == 0 {
     decreases rest
+    invariant rest != 0
+      and zeros + numbers.valuation_of(rest, @prime) == numbers.valuation_of(number, @prime)
+    invariant 0 <= zeros < 64 and rest <= u64.max_value() >> zeros
 
+    prove rest / @prime <= rest / 2
     rest /= @prime
     zeros += 1
   }

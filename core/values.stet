@@ -89,3 +89,10 @@ pub proof fn low_words_agree(words: [u64], base: u64, size: Int) {
     )
   }
 }
+
+pub proof fn lowest_word(words: [u64], base: u64) {
+  require words.size > 0
+  claim value_of(words, base) == words[0] + base * value_of(words[1..], base)
+
+  splits(words, base, 1, words.size)
+}

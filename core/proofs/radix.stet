@@ -86,3 +86,193 @@ proof fn parts_fit(word: Int, high: Int, low: Int, divisor: Int, scale: Int) {
   scaling_keeps_order(high, scale, divisor)
   scaling_keeps_order(low, divisor, scale)
 }
+
+proof fn digit_of_word(radix: Radix, words: [u64], at: Int, within_word: Int) {
+  require radix.holds(words), 0 <= at < words.size, 0 <= within_word < radix.digits_per_word
+  claim digit_of(radix.value(words), radix.prime, at * radix.digits_per_word + within_word)
+    == digit_of(words[at], radix.prime, within_word)
+
+  (base, high) = (radix.base.value, radix.value(words[at..]))
+  values.splits(words, base, at, words.size)
+  values.bounded(words, base, at)
+  values.lowest_word(words[at..], base)
+  place_of_word(radix, at)
+  numbers.digit_is_shifted(
+    radix.low_value(words, at),
+    high,
+    radix.prime,
+    at * radix.digits_per_word,
+    within_word,
+  )
+  numbers.by_multiple(high, words[at], base, radix.value(words[at..][1..]))
+  numbers.same_digit(high, words[at], radix.prime, radix.digits_per_word, within_word)
+}
+
+proof fn shifted_words_agree(radix: Radix, out: [u64], words: [u64], places: Int, spilled: Int) {
+  spec skipped = places / radix.digits_per_word
+
+  require places >= 0, skipped <= out.size
+  require radix.value(out) + spilled * radix.word_place(out.size)
+    == radix.low_value(words, out.size - skipped) * radix.place(places % radix.digits_per_word)
+      * radix.word_place(skipped)
+
+  claim congruent(
+    radix.value(out),
+    radix.value(words) * radix.place(places),
+    radix.word_place(out.size),
+  )
+
+  (used, scale) = (out.size - skipped, radix.place(places % radix.digits_per_word))
+  values.low_words_agree(words, radix.base.value, used)
+  unused = numbers.multiples_between(
+    radix.low_value(words, used),
+    radix.value(words),
+    radix.word_place(used),
+  )
+  place_splits(radix, places)
+  power_of_sum(radix.base.value, used, skipped)
+  multiply_both_sides(
+    radix.low_value(words, used),
+    radix.value(words) + unused * radix.word_place(used),
+    scale * radix.word_place(skipped),
+  )
+  numbers.by_multiple(
+    radix.value(out),
+    radix.value(words) * radix.place(places),
+    radix.word_place(out.size),
+    unused * scale - spilled,
+  )
+}
+
+proof fn place_splits(radix: Radix, at: Int) {
+  require at >= 0
+  claim radix.place(at)
+    == radix.word_place(at / radix.digits_per_word) * radix.place(at % radix.digits_per_word)
+
+  place_of_word(radix, at / radix.digits_per_word)
+  power_of_sum(
+    radix.prime,
+    at / radix.digits_per_word * radix.digits_per_word,
+    at % radix.digits_per_word,
+  )
+}
+
+pub proof fn low_digits_are_zero(radix: Radix, n: Int, places: Int, digits: Int) {
+  require digits <= places
+  claim congruent(0, n * radix.place(places), radix.place(digits))
+
+  numbers.by_multiple(0, n * radix.place(places), radix.place(places), -n)
+  numbers.fewer_digits(0, n * radix.place(places), radix.prime, places, digits)
+}
+
+proof fn ends_in_zeros(radix: Radix, words: [u64], at: Int) {
+  require 0 <= at < words.size, words[at] != 0, every lower in 0..at { words[lower] == 0 }
+
+  spec zeros = numbers.valuation_of(words[at], radix.prime)
+  claim radix.value(words) > 0
+  claim radix.value(words) % radix.place(at * radix.digits_per_word + zeros) == 0
+    or not radix.holds(words)
+
+  base = radix.base.value
+  values.zeros_between(words, base, 0, at)
+  values.splits(words, base, at, words.size)
+  values.lowest_word(words[at..], base)
+  if radix.holds(words) {
+    unit = numbers.unit_of(words[at], radix.prime)
+    scaling_keeps_order(unit, 0, radix.place(zeros))
+    power_grows_with_exponent(radix.prime, radix.digits_per_word, zeros)
+    word_has_room(radix, zeros)
+    rest = unit + radix.place(radix.digits_per_word - zeros) * radix.value(words[at..][1..])
+    prove radix.value(words[at..]) == radix.place(zeros) * rest
+    place_of_word(radix, at)
+    power_of_sum(radix.prime, at * radix.digits_per_word, zeros)
+    prove radix.value(words) == rest * radix.place(at * radix.digits_per_word + zeros)
+    quotient_bound(radix.value(words), radix.place(at * radix.digits_per_word + zeros), rest)
+  }
+}
+
+// The fraction, out of 2^64, rounds down to the word's lowest digits out of p^digits.
+spec fn is_fraction(fraction: u64, word: u64, p: u64, digits: Int) -> Bool {
+  opaque
+  p >= 1 and fraction * Int(p).power(digits) / (1 << 64) == word % Int(p).power(digits)
+}
+
+proof fn first_fraction(radix: Radix, word: u64, quotient: u64, remainder: u64) {
+  require word < radix.base.value, remainder < radix.base.value
+  require quotient * radix.base.value + remainder == word * (1 << 64)
+  claim quotient < u64.max_value()
+    and is_fraction(quotient + 1, word, radix.prime, radix.digits_per_word)
+
+  scaling_keeps_order(quotient, u64.max_value(), radix.base.value)
+  division_is_unique((quotient + 1) * radix.base.value, 1 << 64, word, radix.base.value - remainder)
+}
+
+proof fn next_fraction(fraction: u64, word: u64, p: u64, at: Int) {
+  require at >= 0, p >= 1, is_fraction(fraction, word, p, at + 1)
+  claim is_fraction(fraction *% p, word, p, at) and fraction.mul_high(p) == digit_of(word, p, at)
+
+  (place, digit, next) = (Int(p).power(at), fraction.mul_high(p), fraction *% p)
+  low = next * place / (1 << 64)
+  product_splits(fraction, p)
+  multiply_both_sides(digit * (1 << 64) + next, fraction * p, place)
+  scaling_keeps_order(next, 1 << 64, place)
+  scaling_keeps_order(fraction, 1 << 64, p)
+  prove Int(p).power(at + 1) == p * place
+  prove word % (p * place) == digit * place + low
+  high = word / (p * place)
+  prove word == low + place * (digit + p * high)
+  numbers.digit_is_between(word, p, at, low, digit, high)
+  division_is_unique(word, place, digit + p * high, low)
+}
+
+proof fn packed_value(radix: Radix, digits: [u64], words: [u64], size: Int) {
+  spec per_word = radix.digits_per_word
+
+  require 0 <= size <= words.size
+  require every at in 0..size {
+    at * per_word <= digits.size
+      and words[at] == values.value_of(digits[at * per_word..].first_items(per_word), radix.prime)
+  }
+
+  decreases size
+
+  claim radix.low_value(words, size) == values.low_value(digits, radix.prime, size * per_word)
+
+  if size > 0 {
+    start = (size - 1) * per_word
+    packed_value(radix, digits, words, size - 1)
+    values.splits(digits, radix.prime, start, size * per_word)
+    values.same_words(digits[start..], digits[start..].first_items(per_word), radix.prime, per_word)
+    values.low_words_agree(digits[start..].first_items(per_word), radix.prime, per_word)
+    place_of_word(radix, size - 1)
+  }
+}
+
+proof fn zeros_leave_digits(radix: Radix, n: Int, zeros: Size, digits: Size) {
+  require 0 < n < radix.place(digits), n % radix.place(zeros) == 0
+  claim zeros < digits and n / radix.place(zeros) < radix.place(digits - zeros)
+  claim (digits - zeros).ceil_div(radix.digits_per_word) + zeros / radix.digits_per_word
+    <= radix.words_for(digits)
+
+  power_grows_with_exponent(radix.prime, digits, zeros)
+  prove zeros < digits
+  power_of_sum(radix.prime, digits - zeros, zeros)
+  quotient_bound(n, radix.place(zeros), radix.place(digits - zeros))
+  scaling_keeps_order(
+    radix.words_for(digits - zeros) + zeros / radix.digits_per_word,
+    radix.words_for(digits),
+    radix.digits_per_word,
+  )
+}
+
+proof fn top_words_are_zero(radix: Radix, words: [u64], kept: [u64], digits: Int) {
+  require kept.is_prefix_of(words), digits <= kept.size * radix.digits_per_word
+  require digits >= 0, radix.value(words) < radix.place(digits)
+  claim radix.value(kept) == radix.value(words)
+
+  values.same_words(kept, words, radix.base.value, kept.size)
+  values.splits(words, radix.base.value, kept.size, words.size)
+  place_of_word(radix, kept.size)
+  power_grows_with_exponent(radix.prime, digits, kept.size * radix.digits_per_word)
+  scaling_keeps_order(radix.value(words[kept.size..]), 0, radix.word_place(kept.size))
+}
