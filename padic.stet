@@ -6,12 +6,13 @@
 
 pub module
 
-part digit_strings, fractions, polynomials, square_roots
+part digit_strings, fractions, laws, meaning, polynomials, square_roots
 
 import big { Integer, Nat }
 import ./core/integers
+import ./core/numbers { congruent, transitive }
 import ./core/products
-import ./core/radix { Radix }
+import ./core/radix { Radix, low_digits_are_zero, words_cover_digits }
 import ./core/values
 import ./core/word
 import ./core/word_roots
@@ -86,28 +87,53 @@ pub Padic is Equal
 
 // Returns the value whose digits are all zero below `precision`.
 pub fn Padic.zero(prime: Prime, precision: Position) -> Padic {
+  claim result.valuation == precision and result.precision == precision
+  claim result.prime == prime and result.unit() == 0
+
   Padic { prime, valuation: precision, precision, words: [] }
 }
 
 // Returns the digits of `n` below `precision`.
 pub fn Padic.from_int(prime: Prime, n: Int, precision: Position) -> Padic fails Problem {
+  claim if succeeds { result.precision == precision and result.prime == prime }
+  claim if succeeds {
+    result.stands_for(n * prime.place(-precision), min(precision, 0))
+  }
+
+  claim if precision > max_digits and n != 0 { fails :out_of_range } else { succeeds }
+
   Padic.from_integer(prime, Integer.from_int(n), precision)
 }
 
 pub fn Padic.from_integer(prime: Prime, n: Integer, precision: Position) -> Padic fails Problem {
-  claim if succeeds { result.precision == precision }
+  claim if succeeds { result.precision == precision and result.prime == prime }
+  claim if succeeds {
+    result.stands_for(n.value() * prime.place(-precision), min(precision, 0))
+  }
+
   claim if precision > max_digits and n.value() != 0 { fails :out_of_range } else { succeeds }
 
+  proof low_digits_are_zero(prime.radix, n.value(), max(-precision, 0), 0)
   if precision <= 0 or n.is_zero() { return Padic.zero(prime, precision) }
   if precision > max_digits { fail :out_of_range }
   radix = prime.radix
   var words = integers.to_words(n.magnitude, radix.base.value)
+  spec modulus = prime.place(precision)
   if n.negative {
     radix.resize(edit words, precision)
+    spec magnitude = radix.value(words)
     radix.negate(edit words)
+    proof {
+      words_cover_digits(radix, radix.value(words), -magnitude, words.size, precision)
+      numbers.sums_agree(0, 0, magnitude, n.magnitude.value(), modulus)
+      transitive(radix.value(words), -magnitude, n.value(), modulus)
+    }
   }
 
-  from_words(prime, words, 0, precision)
+  spec spelled = radix.value(words)
+  value = from_words(prime, words, 0, precision)
+  proof transitive(value.known_from(0), spelled, n.value(), modulus)
+  value
 }
 
 // Returns the digits of numerator / denominator below `precision`.
@@ -155,6 +181,7 @@ fn from_words(prime: Prime, take words: List<u64>, lowest: Position, precision: 
   require lowest <= precision
   proved require prime.radix.holds(words)
   claim result.precision == precision and result.prime == prime
+  claim result.stands_for(prime.radix.value(old words), lowest)
 
   radix = prime.radix
   radix.resize(edit words, precision - lowest)
@@ -183,6 +210,15 @@ pub spec fn Padic.has_nonzero_digit(self) -> Bool {
 pub fn Padic.digit(self, position: Int) -> Int? {
   claim (result is none) == (position >= @precision)
 
+  claim if result is some(digit) {
+    digit
+      == if position < @valuation {
+        0
+      } else {
+        numbers.digit_of(@unit(), @prime.value(), position - @valuation)
+      }
+  }
+
   if position >= @precision { return none }
   if position < @valuation { return 0 }
   Int(@prime.radix.digit(@words, position - @valuation))
@@ -190,7 +226,9 @@ pub fn Padic.digit(self, position: Int) -> Int? {
 
 // Forgets the digits from `precision` up.
 pub fn Padic.truncate(self, precision: Position) -> Padic {
-  claim result.precision == min(precision, @precision)
+  spec lowest = min(@valuation, precision)
+  claim result.precision == min(precision, @precision) and result.prime == @prime
+  claim result.stands_for(@known_from(lowest), lowest)
 
   @with_precision(min(precision, @precision))
 }
@@ -198,8 +236,12 @@ pub fn Padic.truncate(self, precision: Position) -> Padic {
 // Forgets digits, or makes up zeros for those that aren't known. So a caller that raises the
 // precision has to have its own reason to trust what it returns.
 fn Padic.with_precision(self, precision: Position) -> Padic {
+  spec lowest = min(@valuation, precision)
   claim result.precision == precision and result.prime == @prime
+  claim result.valuation == if @looks_zero() { precision } else { lowest }
+  claim result.stands_for(@known_from(lowest), lowest)
 
+  proof low_digits_are_zero(@prime.radix, @unit(), @valuation - lowest, 0)
   if precision <= @valuation or @looks_zero() { return Padic.zero(@prime, precision) }
   words = @prime.radix.resized(@words, precision - @valuation)
   Padic { prime: @prime, valuation: @valuation, precision, words }
@@ -213,41 +255,82 @@ pub fn Padic.agrees_with(self, other: Padic) -> Bool {
 }
 
 pub fn Padic.neg(self) -> Padic {
-  claim result.precision == @precision
+  claim result.precision == @precision and result.prime == @prime
+  claim result.stands_for(-@unit(), @valuation)
 
   var words = copy @words
   @prime.radix.negate(edit words)
-  from_words(@prime, words, @valuation, @precision)
+  spec (spelled, digits) = (@prime.radix.value(words), @significant_digits())
+  negative = from_words(@prime, words, @valuation, @precision)
+  proof words_cover_digits(@prime.radix, spelled, -@unit(), @words.size, digits)
+  proof transitive(negative.known_from(@valuation), spelled, -@unit(), @prime.place(digits))
+  negative
 }
 
 // A sum or a difference is known as far as both sides are. If its low digits cancel, it's left
 // with fewer significant digits than either.
 pub fn Padic.add(self, other: Padic) -> Padic {
+  spec lowest = min(@valuation, other.valuation)
   require @prime == other.prime
   claim result.precision == min(@precision, other.precision) and result.prime == @prime
+  claim result.stands_for(@known_from(lowest) + other.known_from(lowest), lowest)
 
-  @combine(other, (edit words, others) => @prime.radix.add(edit words, others))
+  @combine(other, :plus)
 }
 
 pub fn Padic.sub(self, other: Padic) -> Padic {
+  spec lowest = min(@valuation, other.valuation)
   require @prime == other.prime
   claim result.precision == min(@precision, other.precision) and result.prime == @prime
+  claim result.stands_for(@known_from(lowest) - other.known_from(lowest), lowest)
 
-  @combine(other, (edit words, others) => @prime.radix.subtract(edit words, others))
+  @combine(other, :minus)
 }
 
-// Lines up the digits that both sides know, and applies an operation to them.
-fn Padic.combine(self, other: Padic, apply: fn(edit [u64], [u64])) -> Padic {
+table Sign | factor: Int {
+  plus     | 1
+  minus    | -1
+}
+
+// Lines up the digits that both sides know, and adds or subtracts them.
+inline fn Padic.combine(self, other: Padic, sign: Sign) -> Padic {
+  spec start = min(@valuation, other.valuation)
+  spec exact = @known_from(start) + sign.factor * other.known_from(start)
+  proved require @prime == other.prime
+  claim result.precision == min(@precision, other.precision) and result.prime == @prime
+  claim result.stands_for(exact, start)
+
+  radix = @prime.radix
   lowest = min(@valuation, other.valuation)
   precision = min(@precision, other.precision)
   var words = @digits_between(lowest, precision)
+  spec (left, modulus) = (radix.value(words), radix.place(precision - lowest))
+  spec var right = other.unit()
   if other.valuation == lowest {
-    apply(edit words, other.words)
+    sign.apply(radix, edit words, other.words)
   } else {
-    apply(edit words, other.digits_between(lowest, precision))
+    shifted = other.digits_between(lowest, precision)
+    spec right = radix.value(shifted)
+    sign.apply(radix, edit words, shifted)
   }
 
-  from_words(@prime, words, lowest, precision)
+  spec spelled = radix.value(words)
+  proof {
+    words_cover_digits(radix, spelled, left + sign.factor * right, words.size, precision - lowest)
+    numbers.sums_agree(left, @known_from(lowest), right, other.known_from(lowest), modulus)
+    transitive(spelled, left + sign.factor * right, exact, modulus)
+  }
+
+  total = from_words(@prime, words, lowest, precision)
+  proof transitive(total.known_from(lowest), spelled, exact, modulus)
+  total
+}
+
+inline fn Sign.apply(self, radix: Radix, edit words: [u64], others: [u64]) {
+  match self {
+    :plus => radix.add(edit words, others)
+    :minus => radix.subtract(edit words, others)
+  }
 }
 
 fn Padic.digits_between(self, lowest: Position, precision: Position) -> List<u64> {
@@ -284,6 +367,7 @@ pub fn Padic.mul(self, other: Padic) -> Padic fails Problem {
 pub fn Padic.div(self, divisor: Padic) -> Padic fails Problem {
   require @prime == divisor.prime
   claim (fails :zero_divisor) == not divisor.has_nonzero_digit()
+  claim succeeds or fails :zero_divisor or fails :out_of_range
   claim if @is_near_point() and divisor.is_near_point() { succeeds == divisor.has_nonzero_digit() }
 
   claim if succeeds {

@@ -50,6 +50,7 @@ pub fn Padic.sqrt(self) -> Padic fails Problem {
 // no step works out digits that the next won't need.
 fn root_of_unit(unit: Padic) -> Padic fails Problem {
   claim if succeeds { result.prime == unit.prime }
+  claim never (fails :not_a_square)
 
   radix = unit.prime.radix
   lost = Int(radix.prime == 2)  // Each step divides by 2, which in base 2 costs a digit.
