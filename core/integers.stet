@@ -8,7 +8,7 @@ import ./values
 // Returns a number's words, lowest first. There may be zeros at the top.
 pub fn to_words(n: Nat, base: u64) -> List<u64> {
   require base >= 2
-  claim values.all_below(result, base) and values.value_of(result, base) == n.value()
+  claim values.all_below(result, base) and values.full_value(result, base) == n.value()
 
   if n.to_u64() is some(small) and small < base { return [small] }
 

@@ -1,9 +1,13 @@
 // Multiplies and divides strings of words. Both work from the right, and stop after as many words
 // as are wanted, since a result's low words never depend on its operands' higher ones.
+
+part proofs/products
+
 import ./convolution { Columns }
-import ./radix { Radix, word_at }
-import ./values { all_below }
-import ./word { Divisor, Sum }
+import ./numbers { by_multiple, congruent, multiples_between, transitive }
+import ./radix { Radix, base_is_large, place_of_word, word_at }
+import ./values { all_below, low_value, full_value, word_or_zero }
+import ./word { Divisor, Sum, product_can_be_divided }
 
 // Long multiplication is faster than transforms if either side has fewer words than this.
 const min_transform_words = 160
@@ -11,24 +15,62 @@ const min_transform_words = 160
 // Long division is faster than Newton's method if the divisor has fewer words than this.
 const min_newton_words = 500
 
+// The transforms are only tested, so the claims are about operands too short to use them. This
+// isn't worked out from the limits above, so that lowering one can't shrink the claims unnoticed.
+pub const max_proved_words = 159
+
+pub spec fn is_short(radix: Radix, n: Int) -> Bool {
+  opaque
+  n < radix.word_place(max_proved_words)
+}
+
 // Returns the lowest `size` words of a * b.
 pub fn multiply(radix: Radix, a: [u64], b: [u64], size: Size) -> List<u64> {
+  spec is_proved =
+    size <= max_proved_words or is_short(radix, radix.value(a)) or is_short(radix, radix.value(b))
   claim radix.holds(result) and result.size == size
+  claim if is_proved {
+    congruent(radix.value(result), radix.value(a) * radix.value(b), radix.word_place(size))
+  }
 
   var out = List.filled(size, u64(0))
+  proof base_is_large(radix)
   _ = multiply_into(edit out, radix.base, significant(a, size), significant(b, size))
+  proof if is_proved {
+    (x, y) = (radix.value(significant(a, size)), radix.value(significant(b, size)))
+    significant_words(radix, a, size)
+    significant_words(radix, b, size)
+    numbers.products_agree(x, radix.value(a), y, radix.value(b), radix.word_place(size))
+    transitive(radix.value(out), x * y, radix.value(a) * radix.value(b), radix.word_place(size))
+  }
+
   out
 }
 
 // Returns the `size` words q for which b * q ends in the same words as a. The lowest digit of b
 // can't be zero.
 pub fn divide(radix: Radix, a: [u64], b: [u64], size: Size) -> List<u64> {
-  proved require radix.holds(a)
+  require size > 0, b.size > 0, b[0] % radix.prime != 0
+  proved require radix.holds(a), radix.holds(b)
   decreases size
   claim radix.holds(result) and result.size == size
+  claim if size <= max_proved_words or is_short(radix, radix.value(b)) {
+    congruent(radix.value(result) * radix.value(b), radix.value(a), radix.word_place(size))
+  }
 
   divisor = significant(b, size)
-  if divisor.size < min_newton_words { return long_divide(radix, a, divisor, size) }
+  proof significant_words(radix, b, size)
+  if divisor.size < min_newton_words {
+    out = long_divide(radix, a, divisor, size)
+    proof {
+      (q, modulus) = (radix.value(out), radix.word_place(size))
+      numbers.symmetric(radix.value(divisor), radix.value(b), modulus)
+      numbers.products_agree(q, q, radix.value(b), radix.value(divisor), modulus)
+      transitive(q * radix.value(b), q * radix.value(divisor), radix.value(a), modulus)
+    }
+
+    return out
+  }
 
   // An inverse of half the length gives the quotient's low half, and then its high half from what
   // that leaves of a. This is Karp and Markstein's form of Newton's method.
@@ -43,16 +85,33 @@ pub fn divide(radix: Radix, a: [u64], b: [u64], size: Size) -> List<u64> {
 
 // Returns the lowest `size` words of a^exponent.
 pub fn raise(radix: Radix, a: [u64], exponent: u64, size: Size) -> List<u64> {
+  spec n = radix.value(a)
+  spec modulus = radix.word_place(size)
   require exponent >= 1
   proved require radix.holds(a)
   claim radix.holds(result) and result.size == size
+  claim if size <= max_proved_words { congruent(radix.value(result), n.power(exponent), modulus) }
 
   var out = radix.resized(a, size * radix.digits_per_word)
+  proof place_of_word(radix, size)
+  proof numbers.all_bits(exponent)
   for bit in reverse 0..exponent.bit_width() - 1 {
     invariant radix.holds(out) and out.size == size
+    invariant if size <= max_proved_words {
+      congruent(radix.value(out), n.power(numbers.bits_from(exponent, bit)), modulus)
+    }
 
+    spec (done, before) = (numbers.bits_from(exponent, bit + 1), radix.value(out))
     out = multiply(radix, out, out, size)
+    spec square = radix.value(out)
     if ((exponent >> bit) & 1) == 1 { out = multiply(radix, out, a, size) }
+    proof if size <= max_proved_words {
+      numbers.next_bit(exponent, bit)
+      numbers.square_and_multiply(n, done, before, square, modulus)
+      if ((exponent >> bit) & 1) == 1 {
+        transitive(radix.value(out), square * n, n.power(2 * done + 1), modulus)
+      }
+    }
   }
 
   out
@@ -61,17 +120,28 @@ pub fn raise(radix: Radix, a: [u64], exponent: u64, size: Size) -> List<u64> {
 // Leaves out the words that can't affect a result of this size, so that a small integer is cheap
 // to use however many of its digits are known.
 fn significant(words: [u64], size: Size) -> [u64] {
-  claim result.size <= size
+  claim result.size <= size and result.is_prefix_of(words)
+  claim every at in result.size..min(size, words.size) { words[at] == 0 }
 
   top = words.first_items(size).find_last_where(word => word != 0) else return words[..0]
   words[..top + 1]
 }
 
+spec fn is_product(out: [u64], a: [u64], b: [u64], base: u64) -> Bool {
+  congruent(
+    full_value(out, base),
+    full_value(a, base) * full_value(b, base),
+    Int(base).power(out.size),
+  )
+}
+
 // Fills `out` with the lowest words of a * b, and returns what their columns carry to the next.
 fn multiply_into(edit out: [u64], base: Divisor, a: [u64], b: [u64]) -> Sum {
   require a.size <= out.size, b.size <= out.size
+  proved require base.value > 1 << 31
   decreases out.size
   claim all_below(out, base.value)
+  claim if min(a.size, b.size) <= max_proved_words { is_product(out, a, b, base.value) }
 
   if min(a.size, b.size) < min_transform_words { return long_multiply(edit out, base, a, b) }
 
@@ -98,29 +168,47 @@ fn multiply_into(edit out: [u64], base: Divisor, a: [u64], b: [u64]) -> Sum {
 
 // Each column's products are added up in binary, so the base is divided out only once a column.
 fn long_multiply(edit out: [u64], base: Divisor, a: [u64], b: [u64]) -> Sum {
-  claim all_below(out, base.value)
+  proved require a.size <= out.size, min(a.size, b.size) < base.value
+  claim all_below(out, base.value) and is_product(out, a, b, base.value)
 
   var sum = Sum {}
   for column in 0..out.size {
-    invariant all_below(out[..column], base.value)
+    invariant all_below(out[..column], base.value) and sum.high == 0
+    invariant low_value(out, base.value, column) + sum.value() * Int(base.value).power(column)
+      == columns_value(a, b, base.value, column, a.size)
 
+    spec (before, total) = (out, sum.value() + column_sum(a, b, column, a.size))
     add_column(edit sum, a, b, column)
     out[column] = sum.pop_word(base)
+    proof values.next_word(before, out, base.value, column)
+    proof multiply_both_sides(
+      sum.value() * base.value + out[column],
+      total,
+      Int(base.value).power(column),
+    )
   }
 
+  proof product_without_carry(a, b, base.value, out.size, full_value(out, base.value), sum.value())
   sum
 }
 
 // Each word of the quotient is the one that makes the next column of b * q come out as in a.
 fn long_divide(radix: Radix, a: [u64], b: [u64], size: Size) -> List<u64> {
+  proved require radix.holds(a), radix.holds(b), 0 < b.size < 1 << 31, b[0] % radix.prime != 0
   claim radix.holds(result) and result.size == size
+  claim congruent(radix.value(result) * radix.value(b), radix.value(a), radix.word_place(size))
 
   base = radix.base
+  proof base_is_large(radix)
   inverse = invert_word(radix, b[0])
   var quotient = List.filled(size, u64(0)), sum = Sum {}
   for column in 0..size {
-    invariant radix.holds(quotient)
+    invariant radix.holds(quotient) and sum.high <= 1
+    invariant radix.low_value(a, column) + sum.value() * radix.word_place(column)
+      == columns_value(quotient, b, base.value, column, column)
 
+    spec (before, total) =
+      (quotient, sum.value() + column_sum(quotient[..column], b, column, column))
     add_column(edit sum, quotient[..column], b, column)
     missing = base.sub_mod(word_at(a, column), sum.pop_word(base))
     next = base.mul_mod(missing, inverse)
@@ -128,8 +216,24 @@ fn long_divide(radix: Radix, a: [u64], b: [u64], size: Size) -> List<u64> {
 
     // The column now ends in a's word. What it carries is what next * b[0] holds beyond `missing`,
     // and 1 more if adding `missing` went past the base.
-    (carry, _) = base.divide(next.mul_high(b[0]), next *% b[0])
+    (carry, rest) = base.divide(next.mul_high(b[0]), next *% b[0])
+    proof product_can_be_divided(next, b[0], base.value)
+    proof fills_column(next, missing, b[0], inverse, base.value, carry, rest)
     sum.add_product(carry + u64(missing > word_at(a, column)), 1)
+    proof next_quotient_word(before, quotient, b, base.value, column)
+    proof multiply_both_sides(
+      sum.value() * base.value + word_or_zero(a, column),
+      total + next * b[0],
+      radix.word_place(column),
+    )
+  }
+
+  proof {
+    (low, product) = (radix.low_value(a, size), radix.value(quotient) * radix.value(b))
+    product_without_carry(quotient, b, base.value, size, low, sum.value())
+    numbers.symmetric(low, product, radix.word_place(size))
+    values.low_words_agree(a, base.value, size)
+    transitive(product, low, radix.value(a), radix.word_place(size))
   }
 
   quotient
@@ -137,20 +241,41 @@ fn long_divide(radix: Radix, a: [u64], b: [u64], size: Size) -> List<u64> {
 
 // Adds every a[i] * b[j] for which i + j is the column.
 inline fn add_column(edit sum: Sum, a: [u64], b: [u64], column: Size) {
+  proved require sum.high <= 1
+  claim sum.value() == (old sum).value() + column_sum(a, b, column, a.size)
+  claim sum.high <= (old sum).high + min(a.size, b.size)
+
   first = max(column + 1 - b.size, 0)
   end = min(column + 1, a.size)
+  proof empty_rows(a, b, column, 0, min(first, end))
+  proof empty_rows(a, b, column, end, a.size)
   if first >= end { return }
   rising = a[first..end]
   falling = b[column + 1 - end..][..rising.size]
-  for at, word in rising { sum.add_product(word, falling[rising.size - 1 - at]) }
+  for at, word in rising {
+    invariant sum.value() == (old sum).value() + column_sum(a, b, column, first + at)
+    invariant sum.high <= (old sum).high + at
+
+    prove word == word_or_zero(a, first + at)
+    prove falling[rising.size - 1 - at] == word_or_zero(b, column - first - at)
+    sum.add_product(word, falling[rising.size - 1 - at])
+  }
 }
 
 // Returns the word whose product with this one ends in 1. Euclid's algorithm finds its lowest
 // digit, and each step of Newton's method doubles the number that are right.
 fn invert_word(radix: Radix, word: u64) -> u64 {
+  proved require word < radix.base.value, word % radix.prime != 0
+  claim congruent(word * result, 1, radix.base.value)
+
   base = radix.base
   var inverse = invert_digit(Int(word % radix.prime), Int(radix.prime))
-  for _ in 0..u64(radix.digits_per_word - 1).bit_width() {
+  proof inverse_of_lowest_digit(word, inverse, radix.prime)
+  for step in 0..radix.doublings() {
+    invariant inverse < base.value
+    invariant congruent(word * inverse, 1, radix.place(min(1 << step, radix.digits_per_word)))
+
+    proof inverse_improves(radix, word, inverse, min(1 << step, radix.digits_per_word))
     inverse = base.mul_mod(inverse, base.sub_mod(2, base.mul_mod(word, inverse)))
   }
 
@@ -159,14 +284,31 @@ fn invert_word(radix: Radix, word: u64) -> u64 {
 
 fn invert_digit(digit: Int, prime: Int) -> u64 {
   require 0 < digit < prime
+  claim result < prime and congruent(result * digit, 1, prime)
 
   var (larger, smaller) = (prime, digit)
   var (previous, factor) = (0, 1)
+  proof by_multiple(prime, 0, prime, 1)
   while smaller > 1 {
     decreases smaller
+    invariant 0 <= smaller < larger <= prime
+    invariant congruent(larger, previous * digit, prime)
+    invariant congruent(smaller, factor * digit, prime)
+
+    proof {
+      times = larger / smaller
+      numbers.products_agree(times, times, smaller, factor * digit, prime)
+      numbers.sums_agree(larger, previous * digit, times * smaller, times * (factor * digit), prime)
+    }
 
     (previous, factor) = (factor, previous - larger / smaller * factor)
     (larger, smaller) = (smaller, larger % smaller)
+  }
+
+  if smaller != 1 { panic("a prime shares no factor with a digit") }
+  proof {
+    multiple = multiples_between(1, factor * digit, prime) + factor.floor_div(prime) * digit
+    by_multiple(factor.floor_mod(prime) * digit, 1, prime, -multiple)
   }
 
   u64(factor.floor_mod(prime))

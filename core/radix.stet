@@ -28,7 +28,7 @@ pub spec fn Radix.place(self, at: Int) -> Int { Int(@prime).power(at) }
 pub spec fn Radix.word_place(self, at: Int) -> Int { Int(@base.value).power(at) }
 
 pub spec fn Radix.holds(self, words: [u64]) -> Bool { values.all_below(words, @base.value) }
-pub spec fn Radix.value(self, words: [u64]) -> Int { values.value_of(words, @base.value) }
+pub spec fn Radix.value(self, words: [u64]) -> Int { values.full_value(words, @base.value) }
 
 pub spec fn Radix.low_value(self, words: [u64], size: Int) -> Int {
   values.low_value(words, @base.value, size)
@@ -59,6 +59,13 @@ pub fn Radix.new(prime: u64) -> Radix {
 }
 
 pub fn Radix.words_for(self, digits: Size) -> Size { digits.ceil_div(@digits_per_word) }
+
+// How many times one digit has to be doubled to fill a word.
+pub inline fn Radix.doublings(self) -> Int {
+  claim 0 <= result <= 6 and 1 << result >= @digits_per_word
+
+  u64(@digits_per_word - 1).bit_width()
+}
 
 inline fn Radix.power(self, exponent: Int) -> u64 {
   proved require 0 <= exponent <= @digits_per_word
@@ -115,7 +122,7 @@ pub fn Radix.unpack(self, words: [u64], count: Size) -> List<u64> {
 
 pub fn Radix.pack(self, digits: [u64]) -> List<u64> {
   proved require values.all_below(digits, @prime)
-  claim @holds(result) and @value(result) == values.value_of(digits, @prime)
+  claim @holds(result) and @value(result) == values.full_value(digits, @prime)
 
   words = List.filled_by(@words_for(digits.size), at => {
     @pack_word(digits[at * @digits_per_word..].first_items(@digits_per_word))
@@ -128,12 +135,12 @@ pub fn Radix.pack(self, digits: [u64]) -> List<u64> {
 
 fn Radix.pack_word(self, digits: [u64]) -> u64 {
   proved require values.all_below(digits, @prime), digits.size <= @digits_per_word
-  claim result < @base.value and result == values.value_of(digits, @prime)
+  claim result < @base.value and result == values.full_value(digits, @prime)
 
   proof word_has_room(self, digits.size)
   var word: u64 = 0
   for at, digit in reverse digits {
-    invariant word < @place(digits.size - at) and word == values.value_of(digits[at..], @prime)
+    invariant word < @place(digits.size - at) and word == values.full_value(digits[at..], @prime)
 
     proof values.lowest_word(digits[at..], @prime)
     proof scaling_keeps_order(word, @place(digits.size - at - 1), @prime)

@@ -11,7 +11,7 @@ pub spec fn low_value(words: [u64], base: u64, size: Int) -> Int {
   low_value(words, base, size - 1) + word_or_zero(words, size - 1) * Int(base).power(size - 1)
 }
 
-pub spec fn value_of(words: [u64], base: u64) -> Int { low_value(words, base, words.size) }
+pub spec fn full_value(words: [u64], base: u64) -> Int { low_value(words, base, words.size) }
 
 pub spec fn word_or_zero(words: [u64], at: Int) -> Int {
   if 0 <= at < words.size { words[at] } else { 0 }
@@ -74,8 +74,8 @@ pub proof fn splits(words: [u64], base: u64, at: Int, size: Int) {
 
 pub proof fn low_words_agree(words: [u64], base: u64, size: Int) {
   require base >= 1, size >= 0
-  claim congruent(low_value(words, base, size), value_of(words, base), Int(base).power(size))
-  claim if size >= words.size { low_value(words, base, size) == value_of(words, base) }
+  claim congruent(low_value(words, base, size), full_value(words, base), Int(base).power(size))
+  claim if size >= words.size { low_value(words, base, size) == full_value(words, base) }
 
   if size >= words.size {
     zeros_between(words, base, words.size, size)
@@ -83,16 +83,16 @@ pub proof fn low_words_agree(words: [u64], base: u64, size: Int) {
     splits(words, base, size, words.size)
     numbers.by_multiple(
       low_value(words, base, size),
-      value_of(words, base),
+      full_value(words, base),
       Int(base).power(size),
-      -value_of(words[size..], base),
+      -full_value(words[size..], base),
     )
   }
 }
 
 pub proof fn lowest_word(words: [u64], base: u64) {
   require words.size > 0
-  claim value_of(words, base) == words[0] + base * value_of(words[1..], base)
+  claim full_value(words, base) == words[0] + base * full_value(words[1..], base)
 
   splits(words, base, 1, words.size)
 }

@@ -20,7 +20,7 @@ pub fn root_of_word(radix: Radix, word: u64) -> u64 {
   }
 
   // Newton's method for 1 / sqrt(word) needs no division, except by 2.
-  for _ in 0..u64(radix.digits_per_word - 1).bit_width() {
+  for _ in 0..radix.doublings() {
     twice = base.sub_mod(3, base.mul_mod(word, base.mul_mod(inverse, inverse)))
     half = (if twice % 2 == 0 { twice } else { twice + base.value }) / 2
     inverse = base.mul_mod(inverse, half)

@@ -231,7 +231,7 @@ proof fn packed_value(radix: Radix, digits: [u64], words: [u64], size: Int) {
   require 0 <= size <= words.size
   require every at in 0..size {
     at * per_word <= digits.size
-      and words[at] == values.value_of(digits[at * per_word..].first_items(per_word), radix.prime)
+      and words[at] == values.full_value(digits[at * per_word..].first_items(per_word), radix.prime)
   }
 
   decreases size
@@ -275,4 +275,10 @@ proof fn top_words_are_zero(radix: Radix, words: [u64], kept: [u64], digits: Int
   place_of_word(radix, kept.size)
   power_grows_with_exponent(radix.prime, digits, kept.size * radix.digits_per_word)
   scaling_keeps_order(radix.value(words[kept.size..]), 0, radix.word_place(kept.size))
+}
+
+pub proof fn base_is_large(radix: Radix) {
+  claim radix.base.value > 1 << 31
+
+  product_grows(radix.base.value, radix.prime, 1 << 31, 1 << 31)
 }
