@@ -64,3 +64,56 @@ pub proof fn truncations_are_determined(x: Padic, a: Int, precision: Position) {
     transitive(y.known_from(lowest), x.known_from(lowest), a, p.power(digits))
   }
 }
+
+pub proof fn products_are_determined(x: Padic, y: Padic, a: Int, b: Int) {
+  require x.prime == y.prime, x.stands_for(a, x.valuation), y.stands_for(b, y.valuation)
+  claim if x.mul(y) returns z {
+    if z.is_short() { z.stands_for(a * b, x.valuation + y.valuation) }
+  }
+
+  (p, digits) = (x.prime.value(), min(x.significant_digits(), y.significant_digits()))
+  numbers.fewer_digits(x.unit(), a, p, x.significant_digits(), digits)
+  numbers.fewer_digits(y.unit(), b, p, y.significant_digits(), digits)
+  numbers.products_agree(x.unit(), a, y.unit(), b, p.power(digits))
+  if x.mul(y) returns z {
+    if z.is_short() {
+      transitive(z.unit(), x.unit() * y.unit(), a * b, p.power(digits))
+    }
+  }
+}
+
+// Since p doesn't divide b, only one string of digits gives a when it's multiplied by b.
+pub proof fn quotients_are_determined(x: Padic, y: Padic, a: Int, b: Int) {
+  require x.prime == y.prime, x.stands_for(a, x.valuation), y.stands_for(b, y.valuation)
+  claim if x.div(y) returns z {
+    z.valuation == x.valuation - y.valuation
+      and (not z.is_short() or congruent(z.unit() * b, a, x.prime.place(z.significant_digits())))
+  }
+
+  (p, digits) = (x.prime.value(), min(x.significant_digits(), y.significant_digits()))
+  numbers.fewer_digits(x.unit(), a, p, x.significant_digits(), digits)
+  numbers.fewer_digits(y.unit(), b, p, y.significant_digits(), digits)
+  if x.div(y) returns z {
+    if z.is_short() {
+      numbers.same_quotient(z.unit(), x.unit(), y.unit(), a, b, p.power(digits))
+    }
+  }
+}
+
+// This covers the digits that a power gains.
+pub proof fn powers_are_determined(x: Padic, a: Int, exponent: Int) {
+  require x.stands_for(a, x.valuation), exponent != 0
+  claim if x.pow(exponent) returns z { not z.is_short() or z.has_unit_power(a, exponent) }
+
+  if x.pow(exponent) returns z {
+    (times, modulus) = (exponent.abs(), x.prime.place(z.significant_digits()))
+    powers_share_digits(x, a, times)
+    if z.is_short() and exponent > 0 {
+      transitive(z.unit(), x.unit().power(times), a.power(times), modulus)
+    }
+
+    if z.is_short() and exponent < 0 {
+      numbers.same_quotient(z.unit(), 1, x.unit().power(times), 1, a.power(times), modulus)
+    }
+  }
+}

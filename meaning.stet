@@ -20,3 +20,29 @@ pub spec fn Padic.known_from(self, lowest: Int) -> Int {
 pub spec fn Padic.stands_for(self, n: Int, lowest: Int) -> Bool {
   lowest <= @valuation and congruent(@known_from(lowest), n, @prime.place(@precision - lowest))
 }
+
+// The digits of a product, a quotient, a power or a root are proved if it has at most 159 words,
+// which is 3,498 digits in base 7. Longer ones use transforms, which are only tested.
+pub spec fn Padic.is_short(self) -> Bool {
+  @significant_digits() <= products.max_proved_words * @prime.radix.digits_per_word
+}
+
+// An integer of that many words needs no transforms, however long a value it multiplies or divides.
+pub spec fn Prime.is_small(self, n: Int) -> Bool { products.is_short(@radix, n.abs()) }
+
+// Whether the significant digits are those of n^exponent, where the exponent may be negative.
+pub spec fn Padic.has_unit_power(self, n: Int, exponent: Int) -> Bool {
+  modulus = @prime.place(@significant_digits())
+  if exponent >= 0 {
+    congruent(@unit(), n.power(exponent), modulus)
+  } else {
+    congruent(@unit() * n.power(-exponent), 1, modulus)
+  }
+}
+
+// How many significant digits a power has, if its exponent is `times` in size and isn't 0.
+pub spec fn Padic.digits_when_raised(self, times: Int) -> Int {
+  (p, digits) = (@prime.value(), @significant_digits())
+  if digits == 0 { return 0 }
+  digits + valuation_of(times, p) + Int(p == 2 and digits == 1 and times % 2 == 0)
+}

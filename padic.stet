@@ -6,11 +6,11 @@
 
 pub module
 
-part digit_strings, fractions, laws, meaning, polynomials, square_roots
+part digit_strings, fractions, laws, meaning, polynomials, proofs/padic, square_roots
 
 import big { Integer, Nat }
 import ./core/integers
-import ./core/numbers { congruent, transitive }
+import ./core/numbers { congruent, transitive, valuation_of }
 import ./core/products
 import ./core/radix { Radix, low_digits_are_zero, words_cover_digits }
 import ./core/values
@@ -356,10 +356,21 @@ pub fn Padic.mul(self, other: Padic) -> Padic fails Problem {
   claim succeeds or fails :out_of_range
   claim if @is_near_point() and other.is_near_point() { succeeds }
 
+  claim if succeeds {
+    result.valuation == @valuation + other.valuation and result.prime == @prime
+  }
+
+  claim if succeeds and result.is_short() {
+    congruent(result.unit(), @unit() * other.unit(), @prime.place(result.significant_digits()))
+  }
+
   digits = min(@significant_digits(), other.significant_digits())
-  from_unit(@prime, @valuation + other.valuation, digits, size => {
-    products.multiply(@prime.radix, @words, other.words, size)
-  })
+  valuation = checked_valuation(@valuation + other.valuation, digits)
+  words = products.multiply(@prime.radix, @words, other.words, @prime.radix.words_for(digits))
+  spec uncut = words
+  product = from_unit(@prime, valuation, digits, words)
+  proof cut_keeps_quotient(product, uncut, @unit() * other.unit(), 1)
+  product
 }
 
 // A divisor whose known digits are all zero is refused, since it might be zero, and the quotient
@@ -380,34 +391,90 @@ pub fn Padic.div(self, divisor: Padic) -> Padic fails Problem {
       == min(@precision - divisor.valuation, divisor.precision + @valuation - 2 * divisor.valuation)
   }
 
+  claim if succeeds {
+    result.valuation == @valuation - divisor.valuation and result.prime == @prime
+  }
+
+  claim if succeeds and (result.is_short() or @prime.is_small(divisor.unit())) {
+    congruent(result.unit() * divisor.unit(), @unit(), @prime.place(result.significant_digits()))
+  }
+
   if divisor.looks_zero() { fail :zero_divisor }
   digits = min(@significant_digits(), divisor.significant_digits())
-  from_unit(@prime, @valuation - divisor.valuation, digits, size => {
-    products.divide(@prime.radix, @words, divisor.words, size)
-  })
+  valuation = checked_valuation(@valuation - divisor.valuation, digits)
+  if digits == 0 { return Padic.zero(@prime, valuation) }
+  words = products.divide(@prime.radix, @words, divisor.words, @prime.radix.words_for(digits))
+  spec uncut = words
+  quotient = from_unit(@prime, valuation, digits, words)
+  proof cut_keeps_quotient(quotient, uncut, @unit(), divisor.unit())
+  quotient
 }
 
 // A power can have more digits than repeated multiplication gives, since its factors all share the
 // same unknown digits. The power 0 is 1, to as many significant digits as this value, or one.
 pub fn Padic.pow(self, exponent: Int) -> Padic fails Problem {
+  claim (fails :zero_divisor) == (exponent < 0 and not @has_nonzero_digit())
+  claim if exponent != 0 and (@valuation * exponent).abs() <= 1 << 59 {
+    succeeds or fails :zero_divisor
+  }
+
+  claim if succeeds and exponent == 0 {
+    result.stands_for(1, 0) and result.precision == max(@significant_digits(), 1)
+  }
+
+  claim if succeeds and exponent != 0 {
+    result.prime == @prime
+      and result.valuation == @valuation * exponent
+      and result.significant_digits() == @digits_when_raised(exponent.abs())
+  }
+
+  claim if succeeds and exponent != 0 and result.is_short() {
+    result.has_unit_power(@unit(), exponent)
+  }
+
   if exponent == 0 {
     return Padic.from_int(@prime, 1, max(@significant_digits(), 1))
   }
 
   if exponent < 0 and @looks_zero() { fail :zero_divisor }
-  valuation = @valuation.checked_mul(exponent) else fail :out_of_range
   radix = @prime.radix
   times = u64(i128(exponent).abs())
-  from_unit(@prime, valuation, @digits_of_power(times), size => {
-    power = products.raise(radix, @words, times, size)
-    if exponent > 0 { power } else { products.divide(radix, [1], power, size) }
-  })
+  digits = @digits_of_power(times)
+  valuation = checked_valuation(@valuation.checked_mul(exponent) else fail :out_of_range, digits)
+  if digits == 0 { return Padic.zero(@prime, valuation) }
+  size = radix.words_for(digits)
+  spec exact = @unit().power(times)
+  words = products.raise(radix, @words, times, size)
+  if exponent > 0 {
+    spec uncut = words
+    power = from_unit(@prime, valuation, digits, words)
+    proof cut_keeps_quotient(power, uncut, exact, 1)
+    return power
+  }
+
+  inverse = products.divide(radix, [1], words, size)
+  proof if size <= products.max_proved_words {
+    numbers.same_quotient(
+      radix.value(inverse),
+      1,
+      radix.value(words),
+      1,
+      exact,
+      radix.word_place(size),
+    )
+  }
+
+  spec uncut = inverse
+  power = from_unit(@prime, valuation, digits, inverse)
+  proof cut_keeps_quotient(power, uncut, 1, exact)
+  power
 }
 
 // Each factor of p in the exponent pushes the unknown digits one place to the left. In base 2, a
 // single digit gains one more, since every odd square ends in 001.
 fn Padic.digits_of_power(self, times: u64) -> Size {
   require times != 0
+  claim result == @digits_when_raised(times)
 
   digits = @significant_digits()
   if digits == 0 { return 0 }
@@ -415,13 +482,20 @@ fn Padic.digits_of_power(self, times: u64) -> Size {
   digits + gained + Int(@prime.value() == 2 and digits == 1 and gained > 0)
 }
 
-// Makes a value whose lowest digit isn't zero, unless it has no digits. `compute` is told how many
-// words to return, and is only called once they're known to be in range.
-fn from_unit(prime: Prime, valuation: Int, digits: Size, compute: fn(Size) -> List<u64>) -> Padic
-    fails Problem {
+// Fails unless all of a result's digits are in range, so that none is worked out in vain.
+fn checked_valuation(valuation: Int, digits: Size) -> Position fails Problem {
   if valuation < -max_position or valuation > max_position - digits { fail :out_of_range }
-  if digits == 0 { return Padic.zero(prime, valuation) }
-  var words = compute(prime.radix.words_for(digits))
+  valuation
+}
+
+// Makes a value whose lowest digit isn't zero, unless it has no digits.
+fn from_unit(prime: Prime, valuation: Position, digits: Size, take words: List<u64>) -> Padic {
+  proved require prime.radix.holds(words)
+  claim result.prime == prime
+    and result.valuation == valuation
+    and result.precision == valuation + digits
+  claim congruent(result.unit(), prime.radix.value(old words), prime.place(digits))
+
   prime.radix.resize(edit words, digits)
   Padic { prime, valuation, precision: valuation + digits, words }
 }

@@ -43,7 +43,7 @@ pub fn Padic.sqrt(self) -> Padic fails Problem {
 
   unit = Padic { prime: @prime, valuation: 0, precision: @significant_digits(), words: @words }
   root = root_of_unit(unit)
-  from_unit(@prime, @valuation / 2, root.precision, _ => root.words)
+  from_unit(@prime, @valuation / 2, root.precision, root.words)
 }
 
 // Newton's method, from a root of one word. The precisions are found by halving the final one, so

@@ -124,6 +124,18 @@ pub proof fn fewer_digits(a: Int, b: Int, base: Int, many: Int, few: Int) {
   }
 }
 
+pub proof fn same_quotient(q: Int, top: Int, bottom: Int, a: Int, b: Int, modulus: Int) {
+  require congruent(q * bottom, top, modulus),
+    congruent(top, a, modulus),
+    congruent(bottom, b, modulus)
+  claim congruent(q * b, a, modulus)
+
+  symmetric(bottom, b, modulus)
+  products_agree(q, q, b, bottom, modulus)
+  transitive(q * b, q * bottom, top, modulus)
+  transitive(q * b, top, a, modulus)
+}
+
 // Digits
 
 pub spec fn digit_of(n: Int, base: Int, at: Int) -> Int {
@@ -179,4 +191,83 @@ pub spec fn unit_of(n: Int, p: Int) -> Int {
   claim n == result * p.power(valuation_of(n, p)) and (n == 0 or result % p != 0)
 
   if n == 0 or n % p != 0 { n } else { unit_of(n / p, p) }
+}
+
+// Powers
+
+pub proof fn odd_square(n: Int) {
+  require n % 2 != 0
+  claim n * n % 8 == 1
+
+  (fours, rest) = (n.floor_div(4), n.floor_mod(4))
+  prove n * n == 8 * (2 * fours * fours + fours * rest) + rest * rest
+  cases rest == 1
+}
+
+// The first two terms of the binomial theorem.
+proof fn binomial_start(b: Int, step: Int, modulus: Int, n: Int) {
+  require modulus > 0, n >= 1
+  decreases n
+  claim congruent(
+    (b + step * modulus).power(n),
+    b.power(n) + n * b.power(n - 1) * step * modulus,
+    modulus * modulus,
+  )
+
+  if n > 1 {
+    a = b + step * modulus
+    binomial_start(b, step, modulus, n - 1)
+    terms = b.power(n - 1) + (n - 1) * b.power(n - 2) * step * modulus
+    rest = multiples_between(a.power(n - 1), terms, modulus * modulus)
+    multiply_both_sides(a.power(n - 1), terms + rest * (modulus * modulus), a)
+    prove b.power(n - 1) == b * b.power(n - 2) and b.power(n) == b * b.power(n - 1)
+    by_multiple(
+      a.power(n),
+      b.power(n) + n * b.power(n - 1) * step * modulus,
+      modulus * modulus,
+      rest * a + (n - 1) * b.power(n - 2) * step * step,
+    )
+  }
+}
+
+pub proof fn powers_agree(a: Int, b: Int, modulus: Int, n: Int) {
+  require congruent(a, b, modulus)
+  decreases n
+  claim congruent(a.power(n), b.power(n), modulus)
+
+  if n > 0 {
+    powers_agree(a, b, modulus, n - 1)
+    products_agree(a, b, a.power(n - 1), b.power(n - 1), modulus)
+  }
+}
+
+// Each factor of p in the exponent makes two powers share one more digit.
+pub proof fn powers_gain_digits(a: Int, b: Int, p: Int, digits: Int, n: Int) {
+  require p >= 2, digits >= 1, n >= 1, congruent(a, b, p.power(digits))
+  decreases n
+  claim congruent(a.power(n), b.power(n), p.power(digits + valuation_of(n, p)))
+
+  modulus = p.power(digits)
+  if n % p != 0 {
+    powers_agree(a, b, modulus, n)
+    return
+  }
+
+  step = multiples_between(a, b, modulus)
+  binomial_start(b, step, modulus, p)
+  rest = multiples_between(
+    a.power(p),
+    b.power(p) + p * b.power(p - 1) * step * modulus,
+    modulus * modulus,
+  )
+  multiply_both_sides(modulus, p * p.power(digits - 1), rest * modulus)
+  by_multiple(
+    a.power(p),
+    b.power(p),
+    p * modulus,
+    b.power(p - 1) * step + rest * p.power(digits - 1),
+  )
+  powers_gain_digits(a.power(p), b.power(p), p, digits + 1, n / p)
+  power_of_power(a, p, n / p)
+  power_of_power(b, p, n / p)
 }
