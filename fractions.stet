@@ -6,6 +6,10 @@ pub type Fraction { pub readonly numerator: Integer, pub readonly denominator: I
 
 pub Fraction is Equal
 
+pub spec fn Fraction.is_within(self, limit: Int) -> Bool {
+  @numerator.value().abs() <= limit and 1 <= @denominator.value() <= limit
+}
+
 pub Fraction is Shown {
   fn text(self) -> Text {
     if @denominator.to_int() == 1 { "{@numerator}" } else { "{@numerator}/{@denominator}" }
@@ -19,13 +23,22 @@ pub Fraction is Shown {
 // value of n significant digits, which no two matching fractions can be.
 pub fn Padic.to_fraction(self, limit: Int = Int.max_value()) -> Fraction? {
   require limit >= 1
+  claim if result is some(found) {
+    found.is_within(limit) and @matches(found.numerator.value(), found.denominator.value())
+  }
 
-  @to_big_fraction(Nat.from_u64(u64(limit)))
+  fraction = @to_big_fraction(Nat.from_u64(u64(limit)))
+  proof if fraction is some(found) { int_is_small(@prime, found.denominator.value()) }
+  fraction
 }
 
 // The time grows with the square of the limit's length, or of the value's if that's shorter.
 pub fn Padic.to_big_fraction(self, limit: Nat) -> Fraction? {
   require not limit.is_zero()
+  claim if result is some(found) { found.is_within(limit.value()) }
+  claim if result is some(found) and (@is_short() or @prime.is_small(found.denominator.value())) {
+    @matches(found.numerator.value(), found.denominator.value())
+  }
 
   if @looks_zero() {
     return Fraction { numerator: Integer.from_int(0), denominator: Integer.from_int(1) }

@@ -21,6 +21,20 @@ pub spec fn Padic.stands_for(self, n: Int, lowest: Int) -> Bool {
   lowest <= @valuation and congruent(@known_from(lowest), n, @prime.place(@precision - lowest))
 }
 
+// Whether the fraction has every digit that this value knows.
+pub spec fn Padic.matches(self, top: Int, bottom: Int) -> Bool {
+  p = @prime.value()
+  valuation = valuation_of(top, p) - valuation_of(bottom, p)
+  if bottom == 0 { return false }
+  if top == 0 or valuation >= @precision { return @valuation == @precision }
+  @valuation == valuation
+    and congruent(
+      @unit() * unit_of(bottom, p),
+      unit_of(top, p),
+      @prime.place(@precision - valuation),
+    )
+}
+
 // The digits of a product, a quotient, a power or a root are proved if it has at most 159 words,
 // which is 3,498 digits in base 7. Longer ones use transforms, which are only tested.
 pub spec fn Padic.is_short(self) -> Bool {

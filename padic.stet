@@ -10,9 +10,9 @@ part digit_strings, fractions, laws, meaning, polynomials, proofs/padic, square_
 
 import big { Integer, Nat }
 import ./core/integers
-import ./core/numbers { congruent, transitive, valuation_of }
+import ./core/numbers { congruent, transitive, unit_of, valuation_of }
 import ./core/products
-import ./core/radix { Radix, low_digits_are_zero, words_cover_digits }
+import ./core/radix { Radix, low_digits_are_zero, place_of_word, words_cover_digits }
 import ./core/values
 import ./core/word
 import ./core/word_roots
@@ -143,6 +143,13 @@ pub fn Padic.from_fraction(
   denominator: Int,
   precision: Position,
 ) -> Padic fails Problem {
+  claim (fails :zero_divisor) == (denominator == 0)
+  claim if denominator != 0 and precision <= max_digits - 64 { succeeds }
+  claim if succeeds {
+    result.precision == precision and result.matches(numerator, denominator)
+  }
+
+  proof int_is_small(prime, denominator)
   Padic.from_big_fraction(
     prime,
     Integer.from_int(numerator),
@@ -157,6 +164,18 @@ pub fn Padic.from_big_fraction(
   denominator: Integer,
   precision: Position,
 ) -> Padic fails Problem {
+  spec p = prime.value()
+  claim (fails :zero_divisor) == (denominator.value() == 0)
+  claim if denominator.value() != 0
+      and precision + valuation_of(denominator.value(), p) <= max_digits {
+    succeeds
+  }
+
+  claim if succeeds { result.precision == precision and result.prime == prime }
+  claim if succeeds and (result.is_short() or prime.is_small(denominator.value())) {
+    result.matches(numerator.value(), denominator.value())
+  }
+
   if denominator.is_zero() { fail :zero_divisor }
   if numerator.is_zero() { return Padic.zero(prime, precision) }
   top = whole_magnitude(prime, numerator)
@@ -164,16 +183,49 @@ pub fn Padic.from_big_fraction(
   digits = precision - (top.valuation - bottom.valuation)
   if digits <= 0 { return Padic.zero(prime, precision) }
   if digits > max_digits { fail :out_of_range }
-  quotient =
-    top.with_precision(top.valuation + digits).div(bottom.with_precision(bottom.valuation + digits))
-  if numerator.negative == denominator.negative { quotient } else { quotient.neg() }
+  dividend = top.with_precision(top.valuation + digits)
+  divisor = bottom.with_precision(bottom.valuation + digits)
+  quotient = dividend.div(divisor)
+  spec is_proved = quotient.is_short() or prime.is_small(denominator.value())
+  proof if is_proved {
+    numbers.same_remainder(divisor.unit(), bottom.unit(), prime.place(digits))
+    prove divisor.unit() <= denominator.value().abs()
+    prove quotient.is_short() or prime.is_small(divisor.unit())
+    numbers.same_quotient(
+      quotient.unit(),
+      dividend.unit(),
+      divisor.unit(),
+      top.unit(),
+      bottom.unit(),
+      prime.place(digits),
+    )
+    numbers.sums_agree(0, 0, quotient.unit() * bottom.unit(), top.unit(), prime.place(digits))
+  }
+
+  if numerator.negative == denominator.negative { return quotient }
+  negative = quotient.neg()
+  proof if is_proved {
+    negative_quotient(quotient, negative, top.unit(), bottom.unit())
+  }
+
+  negative
 }
 
 // Returns all the digits of an integer without its sign, so any above them really are zeros.
 fn whole_magnitude(prime: Prime, n: Integer) -> Padic {
+  proved require n.value() != 0
+  claim result.prime == prime and result.valuation < result.precision
+  claim result.valuation == valuation_of(n.value(), prime.value())
+  claim unit_of(n.value(), prime.value()) == if n.negative { -result.unit() } else { result.unit() }
+  claim result.unit() <= n.value().abs()
+
   words = integers.to_words(n.magnitude, prime.radix.base.value)
   precision = words.size * prime.radix.digits_per_word
-  from_words(prime, words, 0, precision)
+  proof values.bounded(words, prime.radix.base.value, words.size)
+  proof place_of_word(prime.radix, words.size)
+  whole = from_words(prime, words, 0, precision)
+  proof has_every_digit(whole, n.value())
+  whole
 }
 
 // Makes a value from digits that start at position `lowest`, and may begin with zeros.
@@ -256,7 +308,7 @@ pub fn Padic.agrees_with(self, other: Padic) -> Bool {
 
 pub fn Padic.neg(self) -> Padic {
   claim result.precision == @precision and result.prime == @prime
-  claim result.stands_for(-@unit(), @valuation)
+  claim result.stands_for(-@unit(), @valuation) and result.valuation == @valuation
 
   var words = copy @words
   @prime.radix.negate(edit words)
@@ -264,6 +316,11 @@ pub fn Padic.neg(self) -> Padic {
   negative = from_words(@prime, words, @valuation, @precision)
   proof words_cover_digits(@prime.radix, spelled, -@unit(), @words.size, digits)
   proof transitive(negative.known_from(@valuation), spelled, -@unit(), @prime.place(digits))
+  proof if digits > 0 {
+    lowest_digit(self)
+    same_valuation(negative, -@unit(), 0, @valuation)
+  }
+
   negative
 }
 

@@ -193,6 +193,36 @@ pub spec fn unit_of(n: Int, p: Int) -> Int {
   if n == 0 or n % p != 0 { n } else { unit_of(n / p, p) }
 }
 
+pub proof fn factors_are_unique(unit: Int, p: Int, valuation: Int) {
+  spec n = unit * p.power(valuation)
+
+  require p >= 2, valuation >= 0, unit % p != 0
+  decreases valuation
+
+  claim n != 0 and valuation_of(n, p) == valuation and unit_of(n, p) == unit
+
+  if valuation > 0 {
+    factors_are_unique(unit, p, valuation - 1)
+    exact_division(n, p, unit * p.power(valuation - 1))
+  }
+}
+
+pub proof fn exact_division(n: Int, divisor: Int, quotient: Int) {
+  require divisor > 0, n == quotient * divisor
+  claim n % divisor == 0 and n / divisor == quotient
+
+  quotient_bound(n.abs(), divisor, quotient.abs())
+}
+
+pub proof fn both_or_neither_divisible(a: Int, b: Int, p: Int, digits: Int) {
+  require p >= 1, digits >= 1, congruent(a, b, p.power(digits))
+  claim (a % p == 0) == (b % p == 0) and congruent(a, b, p)
+
+  fewer_digits(a, b, p, digits, 1)
+  if a % p == 0 { exact_division(b, p, a / p - multiples_between(a, b, p)) }
+  if b % p == 0 { exact_division(a, p, b / p + multiples_between(a, b, p)) }
+}
+
 // Powers
 
 pub proof fn odd_square(n: Int) {

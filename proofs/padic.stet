@@ -64,3 +64,66 @@ proof fn powers_share_digits(x: Padic, a: Int, times: Int) {
     numbers.powers_gain_digits(unit, a, p, digits, times)
   }
 }
+
+proof fn same_valuation(x: Padic, unit: Int, zeros: Int, lowest: Int) {
+  require zeros >= 0, lowest + zeros < x.precision, unit % x.prime.value() != 0
+  require x.stands_for(unit * x.prime.place(zeros), lowest)
+  claim x.valuation == lowest + zeros
+
+  (p, rest) = (x.prime.value(), x.precision - lowest - zeros)
+  multiple =
+    numbers.multiples_between(x.known_from(lowest), unit * p.power(zeros), p.power(rest + zeros))
+  known = unit + multiple * p.power(rest)
+  power_of_sum(p, rest, zeros)
+  prove x.known_from(lowest) == known * p.power(zeros)
+  numbers.by_multiple(known, unit, p.power(rest), multiple)
+  numbers.both_or_neither_divisible(known, unit, p, rest)
+  numbers.factors_are_unique(known, p, zeros)
+  prove x.unit() != 0
+  lowest_digit(x)
+  numbers.factors_are_unique(x.unit(), p, x.valuation - lowest)
+}
+
+proof fn has_every_digit(x: Padic, n: Int) {
+  spec p = x.prime.value()
+
+  require x.stands_for(n.abs(), 0), 0 < n.abs() < x.prime.place(x.precision)
+
+  claim x.valuation < x.precision and x.valuation == valuation_of(n, p) and x.unit() <= n.abs()
+  claim unit_of(n, p) == if n < 0 { -x.unit() } else { x.unit() }
+
+  power_of_sum(p, x.significant_digits(), x.valuation)
+  scaling_keeps_order(x.unit(), p.power(x.significant_digits()), p.power(x.valuation))
+  numbers.same_remainder(x.known_from(0), n.abs(), p.power(x.precision))
+  prove x.unit() * p.power(x.valuation) == n.abs()
+  lowest_digit(x)
+  numbers.factors_are_unique(x.unit(), p, x.valuation)
+  numbers.factors_are_unique(-x.unit(), p, x.valuation)
+}
+
+proof fn negative_quotient(quotient: Padic, negative: Padic, top: Int, bottom: Int) {
+  spec modulus = quotient.prime.place(quotient.significant_digits())
+
+  require congruent(negative.unit(), -quotient.unit(), modulus)
+  require congruent(quotient.unit() * bottom, top, modulus)
+
+  claim congruent(negative.unit() * bottom, -top, modulus)
+  claim congruent(negative.unit() * -bottom, top, modulus)
+
+  numbers.products_agree(negative.unit(), -quotient.unit(), -bottom, -bottom, modulus)
+  transitive(negative.unit() * -bottom, quotient.unit() * bottom, top, modulus)
+  numbers.sums_agree(0, 0, negative.unit() * -bottom, top, modulus)
+}
+
+proof fn int_is_small(prime: Prime, n: Int) {
+  require n.abs() <= 1 << 63
+  claim prime.is_small(n) and valuation_of(n, prime.value()) < 64
+
+  (p, base) = (prime.value(), prime.radix.base.value)
+  shift_is_power(64)
+  power_grows_with_base(2, base, 64)
+  power_grows_with_exponent(base, 64, products.max_proved_words)
+  power_grows_with_base(2, p, 64)
+  power_grows_with_exponent(p, 64, valuation_of(n, p))
+  scaling_keeps_order(unit_of(n, p), 0, p.power(valuation_of(n, p)))
+}
