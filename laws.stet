@@ -117,3 +117,35 @@ pub proof fn powers_are_determined(x: Padic, a: Int, exponent: Int) {
     }
   }
 }
+
+// If any number at all, root * p^lowest, has a square that ends in the known digits, then the value
+// isn't declared to have no square root.
+pub proof fn no_square_is_refused(x: Padic, root: Int, lowest: Int) {
+  require is_prime(x.prime.value()), x.stands_for(root * root, 2 * lowest)
+  claim x.squareness() != :not_a_square
+
+  (p, digits, zeros) = (x.prime.value(), x.significant_digits(), x.valuation - 2 * lowest)
+  if digits == 0 { return }
+
+  // The square, without its factors of p, ends in the significant digits.
+  unknown =
+    -numbers.multiples_between(x.known_from(2 * lowest), root * root, p.power(digits + zeros))
+  square = x.unit() + unknown * p.power(digits)
+  power_of_sum(p, digits, zeros)
+  lowest_digit(x)
+  numbers.by_multiple(x.unit(), square, p.power(digits), -unknown)
+  numbers.both_or_neither_divisible(x.unit(), square, p, digits)
+  primes.factors_of_square(root, square, p, zeros)
+
+  if p == 2 {
+    numbers.odd_square(unit_of(root, p))
+    last_three_bits(x)
+    numbers.fewer_digits(x.unit(), square, p, digits, min(digits, 3))
+    numbers.same_remainder(x.unit(), square, p.power(min(digits, 3)))
+    prove if digits < 3 { x.unit() == 1 } else { x.unit() % 8 == 1 }
+  } else {
+    numbers.to_remainder(x.unit(), p)
+    transitive(x.unit() % p, x.unit(), square, p)
+    primes.euler(unit_of(root, p), x.unit() % p, p)
+  }
+}

@@ -60,3 +60,10 @@ pub spec fn Padic.digits_when_raised(self, times: Int) -> Int {
   if digits == 0 { return 0 }
   digits + valuation_of(times, p) + Int(p == 2 and digits == 1 and times % 2 == 0)
 }
+
+// Whether the lowest significant digits pass Euler's criterion, or in base 2 are 001.
+pub spec fn Padic.ends_like_square(self) -> Bool {
+  p = @prime.value()
+  if p == 2 { return @significant_digits() >= 3 and @unit() % 8 == 1 }
+  congruent((@unit() % p).power(p / 2), 1, p)
+}

@@ -11,6 +11,7 @@ part digit_strings, fractions, laws, meaning, polynomials, proofs/padic, square_
 import big { Integer, Nat }
 import ./core/integers
 import ./core/numbers { congruent, transitive, unit_of, valuation_of }
+import ./core/primes { is_prime }
 import ./core/products
 import ./core/radix { Radix, low_digits_are_zero, place_of_word, words_cover_digits }
 import ./core/values

@@ -8,7 +8,20 @@ pub type Squareness = square | not_a_square | undecided
 pub fn Padic.squareness(self) -> Squareness {
   claim if not @has_nonzero_digit() { result == :undecided }
 
+  // The only other values that are left open are those like ...1 and ...01 in base 2.
+  claim if @has_nonzero_digit() {
+    (result == :undecided)
+      == (@prime.value() == 2
+        and @valuation % 2 == 0
+        and @significant_digits() < 3
+        and @unit() == 1)
+  }
+
+  claim (result == :square)
+    == (@has_nonzero_digit() and @valuation % 2 == 0 and @ends_like_square())
+
   if @looks_zero() { return :undecided }
+  proof lowest_digit(self)
   if @valuation % 2 != 0 { return :not_a_square }
   prime = @prime.radix.prime
   if prime != 2 {
@@ -20,7 +33,12 @@ pub fn Padic.squareness(self) -> Squareness {
   }
 
   // In base 2, the odd squares are the numbers that end in 001.
+  proof last_three_bits(self)
   for position in @valuation + 1..@valuation + 3 {
+    invariant position <= @precision
+    invariant if position > @valuation + 1 { @unit() % 4 == 1 }
+    invariant if position > @valuation + 2 { @unit() % 8 == 1 }
+
     digit = @digit(position) else return :undecided
     if digit != 0 { return :not_a_square }
   }
@@ -33,6 +51,7 @@ pub fn Padic.squareness(self) -> Squareness {
 // this value, or one fewer in base 2.
 pub fn Padic.sqrt(self) -> Padic fails Problem {
   claim (fails :not_a_square) == (@squareness() == :not_a_square)
+  claim (fails :too_few_digits) == (@squareness() == :undecided)
   claim if succeeds { @squareness() == :square }
 
   match @squareness() {
@@ -50,7 +69,7 @@ pub fn Padic.sqrt(self) -> Padic fails Problem {
 // no step works out digits that the next won't need.
 fn root_of_unit(unit: Padic) -> Padic fails Problem {
   claim if succeeds { result.prime == unit.prime }
-  claim never (fails :not_a_square)
+  claim succeeds or fails :zero_divisor or fails :out_of_range
 
   radix = unit.prime.radix
   lost = Int(radix.prime == 2)  // Each step divides by 2, which in base 2 costs a digit.

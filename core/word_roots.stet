@@ -1,9 +1,19 @@
 // Square roots of a single digit or word, from which longer roots are grown.
+
+part proofs/word_roots
+
+import ./numbers { congruent, transitive }
 import ./radix { Radix }
 import ./word { Divisor }
 
 // Whether a digit that isn't zero is a square modulo an odd prime, by Euler's criterion.
-pub fn is_square(prime: Divisor, digit: u64) -> Bool { prime.pow_mod(digit, prime.value / 2) == 1 }
+pub fn is_square(prime: Divisor, digit: u64) -> Bool {
+  spec power = Int(digit).power(prime.value / 2)
+  claim if prime.value > 1 { result == congruent(power, 1, prime.value) }
+
+  proof is_one(prime.pow_mod(digit, prime.value / 2), power, prime.value)
+  prime.pow_mod(digit, prime.value / 2) == 1
+}
 
 // Returns the root of a word that's a square, and whose lowest digit isn't zero. Of the two roots,
 // it's the one whose lowest digit is smaller, or in base 2 the one that ends in 01. In base 2 its

@@ -127,3 +127,10 @@ proof fn int_is_small(prime: Prime, n: Int) {
   power_grows_with_exponent(p, 64, valuation_of(n, p))
   scaling_keeps_order(unit_of(n, p), 0, p.power(valuation_of(n, p)))
 }
+
+proof fn last_three_bits(x: Padic) {
+  require x.prime.value() == 2
+  claim numbers.digit_of(x.unit(), 2, 1) == x.unit() / 2 % 2
+  claim numbers.digit_of(x.unit(), 2, 2) == x.unit() / 4 % 2
+  claim x.prime.place(1) == 2 and x.prime.place(2) == 4 and x.prime.place(3) == 8
+}

@@ -1,0 +1,155 @@
+// The facts about primes that square roots rest on: Euclid's lemma and Fermat's little theorem.
+// None of this is built.
+import ./numbers {
+  by_multiple, congruent, exact_division, multiples_between, unit_of, valuation_of,
+}
+
+pub spec fn is_prime(p: Int) -> Bool {
+  opaque
+
+  claim if result { p == 2 or (p > 2 and p % 2 == 1) }
+
+  p >= 2 and every factor in 2..p { p % factor != 0 }
+}
+
+pub proof fn euclid(a: Int, b: Int, p: Int) {
+  require is_prime(p), a % p != 0, b % p != 0
+  claim a * b % p != 0
+
+  euclid_for_digit(a.floor_mod(p), b, p)
+  if a * b % p == 0 {
+    exact_division(a.floor_mod(p) * b, p, a * b / p - a.floor_div(p) * b)
+  }
+}
+
+// If p divided digit * b, it would divide b times the smaller digit p % digit.
+proof fn euclid_for_digit(digit: Int, b: Int, p: Int) {
+  require is_prime(p), 0 < digit < p, b % p != 0
+  decreases digit
+  claim digit * b % p != 0
+
+  if digit > 1 and digit * b % p == 0 {
+    euclid_for_digit(p % digit, b, p)
+    exact_division(p % digit * b, p, b - p / digit * (digit * b / p))
+  }
+}
+
+pub proof fn fermat(a: Int, p: Int) {
+  require is_prime(p), a >= 0, a % p != 0
+  claim congruent(a.power(p - 1), 1, p)
+
+  power_is_itself(a, p)
+  exact_division(a * (a.power(p - 1) - 1), p, multiples_between(a.power(p), a, p))
+  if (a.power(p - 1) - 1) % p != 0 { euclid(a, a.power(p - 1) - 1, p) }
+}
+
+proof fn power_is_itself(a: Int, p: Int) {
+  require is_prime(p), a >= 0
+  decreases a
+  claim congruent(a.power(p), a, p)
+
+  if a > 0 {
+    power_is_itself(a - 1, p)
+    binomial_theorem(a - 1, p)
+    middle_terms_vanish(a - 1, p, p)
+    numbers.sums_agree(binomial_terms(a - 1, p, p), 1, (a - 1).power(p), a - 1, p)
+  }
+}
+
+spec fn choose(n: Int, k: Int) -> Int {
+  require n >= 0
+  decreases n
+  claim if k < 0 or k > n { result == 0 }
+  claim if k == 0 or k == n { result == 1 }
+
+  if n == 0 { Int(k == 0) } else { choose(n - 1, k - 1) + choose(n - 1, k) }
+}
+
+// The first terms of (a + 1)^n.
+spec fn binomial_terms(a: Int, n: Int, count: Int) -> Int {
+  require n >= 0
+  decreases count
+
+  if count <= 0 { return 0 }
+  binomial_terms(a, n, count - 1) + choose(n, count - 1) * a.power(count - 1)
+}
+
+proof fn next_binomial(a: Int, n: Int, count: Int) {
+  require n >= 0, count >= 0
+  decreases count
+  claim binomial_terms(a, n + 1, count + 1)
+    == binomial_terms(a, n, count + 1) + a * binomial_terms(a, n, count)
+
+  if count > 0 {
+    next_binomial(a, n, count - 1)
+    prove choose(n + 1, count) == choose(n, count - 1) + choose(n, count)
+    prove a.power(count) == a * a.power(count - 1)
+  }
+}
+
+proof fn binomial_theorem(a: Int, n: Int) {
+  require n >= 0
+  decreases n
+  claim (a + 1).power(n) == binomial_terms(a, n, n + 1)
+
+  if n > 0 {
+    binomial_theorem(a, n - 1)
+    next_binomial(a, n - 1, n)
+    prove binomial_terms(a, n - 1, n + 1) == binomial_terms(a, n - 1, n)
+  }
+}
+
+proof fn absorption(n: Int, k: Int) {
+  require n >= 1
+  decreases n
+  claim k * choose(n, k) == n * choose(n - 1, k - 1)
+
+  if n > 1 {
+    absorption(n - 1, k)
+    absorption(n - 1, k - 1)
+    prove choose(n, k) == choose(n - 1, k - 1) + choose(n - 1, k)
+    prove choose(n - 1, k - 1) == choose(n - 2, k - 2) + choose(n - 2, k - 1)
+  }
+}
+
+proof fn middle_terms_vanish(a: Int, p: Int, count: Int) {
+  require is_prime(p), 1 <= count <= p
+  decreases count
+  claim congruent(binomial_terms(a, p, count), 1, p)
+
+  if count > 1 {
+    k = count - 1
+    middle_terms_vanish(a, p, k)
+    absorption(p, k)
+    exact_division(k * choose(p, k), p, choose(p - 1, k - 1))
+    if choose(p, k) % p != 0 { euclid(k, choose(p, k), p) }
+    by_multiple(choose(p, k) * a.power(k), 0, p, choose(p, k) / p * a.power(k))
+    numbers.sums_agree(binomial_terms(a, p, k), 1, choose(p, k) * a.power(k), 0, p)
+  }
+}
+
+// A square has an even valuation, and what's left without its factors of p is a square too.
+pub proof fn factors_of_square(root: Int, unit: Int, p: Int, valuation: Int) {
+  require is_prime(p), valuation >= 0, unit % p != 0, root * root == unit * p.power(valuation)
+  claim valuation % 2 == 0 and unit == unit_of(root, p) * unit_of(root, p) and root != 0
+
+  (rest, zeros) = (unit_of(root, p), valuation_of(root, p))
+  numbers.factors_are_unique(unit, p, valuation)
+  euclid(rest, rest, p)
+  power_of_sum(p, zeros, zeros)
+  prove root * root == rest * rest * p.power(2 * zeros)
+  numbers.factors_are_unique(rest * rest, p, 2 * zeros)
+}
+
+// Every square passes Euler's criterion.
+pub proof fn euler(root: Int, digit: Int, p: Int) {
+  require is_prime(p), p != 2, root % p != 0, congruent(digit, root * root, p)
+  claim congruent(digit.power(p / 2), 1, p)
+
+  size = root.abs()
+  fermat(size, p)
+  prove size.power(2) == root * root
+  power_of_power(size, 2, p / 2)
+  numbers.powers_agree(digit, root * root, p, p / 2)
+  numbers.transitive(digit.power(p / 2), size.power(p - 1), 1, p)
+}
