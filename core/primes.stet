@@ -153,3 +153,14 @@ pub proof fn euler(root: Int, digit: Int, p: Int) {
   numbers.powers_agree(digit, root * root, p, p / 2)
   numbers.transitive(digit.power(p / 2), size.power(p - 1), 1, p)
 }
+
+// The only square roots of 1 are 1 and -1.
+pub proof fn half_power(a: Int, exponent: Int, p: Int) {
+  require is_prime(p), exponent >= 0, congruent(a.power(2 * exponent), 1, p)
+  claim congruent(a.power(exponent), 1, p) or congruent(a.power(exponent), -1, p)
+
+  root = a.power(exponent)
+  power_of_sum(a, exponent, exponent)
+  exact_division((root - 1) * (root + 1), p, multiples_between(root * root, 1, p))
+  if (root - 1) % p != 0 and (root + 1) % p != 0 { euclid(root - 1, root + 1, p) }
+}
