@@ -149,3 +149,18 @@ pub proof fn no_square_is_refused(x: Padic, root: Int, lowest: Int) {
     primes.euler(unit_of(root, p), x.unit() % p, p)
   }
 }
+
+// Any number whose square ends in the known digits has every digit of the root, or of its negative.
+pub proof fn square_roots_are_determined(x: Padic, root: Int) {
+  require is_prime(x.prime.value()), x.is_short(), x.stands_for(root * root, x.valuation)
+  claim if x.sqrt() returns z {
+    z.stands_for(root, x.valuation / 2) or z.stands_for(-root, x.valuation / 2)
+  }
+
+  if x.sqrt() returns z {
+    modulus = x.prime.place(x.significant_digits())
+    lowest_digit(z)
+    transitive(z.unit() * z.unit(), x.unit(), root * root, modulus)
+    primes.two_square_roots(z.unit(), root, x.prime.value(), x.significant_digits())
+  }
+}

@@ -6,7 +6,14 @@
 
 pub module
 
-part digit_strings, fractions, laws, meaning, polynomials, proofs/padic, square_roots
+part digit_strings
+part fractions
+part laws
+part meaning
+part polynomials
+part proofs/padic
+part proofs/square_roots
+part square_roots
 
 import big { Integer, Nat }
 import ./core/integers
@@ -53,10 +60,13 @@ pub Problem is Shown {
 
 // The base that a value is written in. The two sides of an operation have to share theirs.
 pub type Prime { radix: Radix }
+  claim @radix.prime == 2 or @radix.prime % 2 == 1
 
 pub Prime is Equal
 
 pub fn Prime.new(n: Int) -> Prime fails Problem {
+  claim if succeeds { result.value() == n }
+
   if n < 2 or not word.is_prime(u64(n)) { fail :not_prime(n) }
   Prime { radix: Radix(u64(n)) }
 }

@@ -52,7 +52,18 @@ pub fn Padic.squareness(self) -> Squareness {
 pub fn Padic.sqrt(self) -> Padic fails Problem {
   claim (fails :not_a_square) == (@squareness() == :not_a_square)
   claim (fails :too_few_digits) == (@squareness() == :undecided)
-  claim if succeeds { @squareness() == :square }
+  claim succeeds == (@squareness() == :square)
+  claim if succeeds {
+    result.prime == @prime and 2 * result.valuation == @valuation
+  }
+
+  claim if succeeds {
+    result.significant_digits() == @significant_digits() - Int(@prime.value() == 2)
+  }
+
+  claim if succeeds and is_prime(@prime.value()) and @is_short() {
+    congruent(result.unit() * result.unit(), @unit(), @prime.place(@significant_digits()))
+  }
 
   match @squareness() {
     :not_a_square => fail :not_a_square
@@ -68,26 +79,61 @@ pub fn Padic.sqrt(self) -> Padic fails Problem {
 // Newton's method, from a root of one word. The precisions are found by halving the final one, so
 // no step works out digits that the next won't need.
 fn root_of_unit(unit: Padic) -> Padic fails Problem {
-  claim if succeeds { result.prime == unit.prime }
-  claim succeeds or fails :zero_divisor or fails :out_of_range
+  spec is_proved = is_prime(unit.prime.value()) and unit.is_short()
+  proved require unit.valuation == 0, unit.precision > 0, unit.ends_like_square()
+  claim succeeds and result.prime == unit.prime
+  claim succeeds and result.precision == unit.precision - unit.prime.lost_by_halving()
+  claim if succeeds and is_proved { result.is_root_of(unit) }
 
   radix = unit.prime.radix
-  lost = Int(radix.prime == 2)  // Each step divides by 2, which in base 2 costs a digit.
+  lost = unit.prime.lost_by_halving()
+  proof lowest_word_is_square(unit)
   var precisions = List<Position>(), precision = unit.precision - lost
   while precision > radix.digits_per_word - lost {
     decreases precision
+    invariant are_halved(precisions, precision, unit.precision - lost, lost)
 
     precisions.push(precision)
     precision = (precision + lost).ceil_div(2)
   }
 
-  var root = from_words(unit.prime, [word_roots.root_of_word(radix, unit.words[0])], 0, precision)
-  for _, next in reverse precisions {
-    invariant root.prime == unit.prime
+  first_word = word_roots.root_of_word(radix, unit.words[0])
+  var root = from_words(unit.prime, [first_word], 0, precision)
+  proof if is_proved { first_word_is_root(unit, first_word, root) }
+  for at, next in reverse precisions {
+    invariant root.prime == unit.prime and root.precision == (precisions.get(at) else precision)
+    invariant if is_proved { root.is_root_of(unit) }
 
-    guess = root.with_precision(next + lost)
-    root = guess.add(unit.sub(guess.mul(guess)).div(guess.add(guess)))
+    root = improved_root(unit, root, next)
   }
 
   root
+}
+
+// Each step divides by 2, which in base 2 costs a digit.
+fn Prime.lost_by_halving(self) -> Int { Int(@value() == 2) }
+
+fn improved_root(unit: Padic, root: Padic, precision: Position) -> Padic fails Problem {
+  spec working = precision + unit.prime.lost_by_halving()
+  require root.valuation == 0
+  proved require unit.valuation == 0, root.prime == unit.prime, 1 <= root.precision <= precision
+  proved require working <= unit.precision, working <= 2 * root.precision
+  claim succeeds and result.prime == unit.prime and result.precision == precision
+  claim if succeeds and unit.is_short() and root.is_root_of(unit) { result.is_root_of(unit) }
+
+  guess = root.with_precision(precision + unit.prime.lost_by_halving())
+  square = guess.mul(guess)
+  error = unit.sub(square)
+  slope = guess.add(guess)
+  proof valuations_in_step(unit, guess, square, error, slope)
+  prove not slope.looks_zero()
+  correction = error.div(slope)
+  better = guess.add(correction)
+  proof if unit.is_short() and root.is_root_of(unit) {
+    error_is_small(unit, root, guess, square, error)
+    correction_fits(guess, error, slope, correction)
+    corrected_is_root(unit, guess, error, correction, better)
+  }
+
+  better
 }

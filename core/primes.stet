@@ -164,3 +164,57 @@ pub proof fn half_power(a: Int, exponent: Int, p: Int) {
   exact_division((root - 1) * (root + 1), p, multiples_between(root * root, 1, p))
   if (root - 1) % p != 0 and (root + 1) % p != 0 { euclid(root - 1, root + 1, p) }
 }
+
+proof fn cancel_unit(unit: Int, n: Int, p: Int, digits: Int) {
+  require is_prime(p), unit % p != 0, congruent(unit * n, 0, p.power(digits))
+  decreases digits
+  claim congruent(n, 0, p.power(digits))
+
+  if digits <= 0 {
+    by_multiple(n, 0, 1, n)
+    return
+  }
+
+  numbers.both_or_neither_divisible(unit * n, 0, p, digits)
+  if n % p != 0 { euclid(unit, n, p) }
+  (lower, multiple) = (p.power(digits - 1), multiples_between(unit * n, 0, p.power(digits)))
+  scaling_keeps_order(unit * (n / p), multiple * lower, p)
+  by_multiple(unit * (n / p), 0, lower, multiple)
+  cancel_unit(unit, n / p, p, digits - 1)
+  by_multiple(n, 0, p.power(digits), multiples_between(n / p, 0, lower))
+}
+
+// Numbers whose squares end in the same digits do so too, apart from their signs, and from the top
+// one in base 2.
+pub proof fn two_square_roots(a: Int, b: Int, p: Int, digits: Int) {
+  spec modulus = p.power(digits - Int(p == 2))
+
+  require is_prime(p), a % p != 0, digits > Int(p == 2), congruent(a * a, b * b, p.power(digits))
+
+  claim congruent(a, b, modulus) or congruent(a, -b, modulus)
+
+  multiple = multiples_between(a * a, b * b, p.power(digits))
+  scale = if p == 2 { 2 } else { 1 }
+  left = digits - 2 * Int(p == 2)
+  if p == 2 {
+    numbers.odd_square(a)
+    numbers.both_or_neither_divisible(a * a, b * b, p, digits)
+    if b % 2 == 0 { exact_division(b * b, 2, b / 2 * b) }
+    prove p.power(digits) == 2 * modulus and modulus == 2 * p.power(left)
+  }
+
+  (gap, sum) = if p == 2 { ((a - b) / 2, (a + b) / 2) } else { (a - b, a + b) }
+  prove a - b == scale * gap and a + b == scale * sum
+  prove gap * sum == multiple * p.power(left) by { cases p == 2 }
+  by_multiple(gap * sum, 0, p.power(left), multiple)
+  if gap % p != 0 {
+    cancel_unit(gap, sum, p, left)
+    by_multiple(a, -b, modulus, multiples_between(sum, 0, p.power(left)))
+  } else if sum % p != 0 {
+    cancel_unit(sum, gap, p, left)
+    by_multiple(a, b, modulus, multiples_between(gap, 0, p.power(left)))
+  } else if p != 2 {
+    exact_division(2 * a, p, gap / p + sum / p)
+    euclid(2, a, p)
+  }
+}

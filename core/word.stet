@@ -188,6 +188,8 @@ pub inline fn Sum.pop_word(edit self, base: Divisor) -> u64 {
 const witnesses: [u64; 12] = [2, 3, 5, 7, 11, 13, 17, 19, 23, 29, 31, 37]
 
 pub fn is_prime(n: u64) -> Bool {
+  claim if result { n == 2 or n % 2 == 1 }
+
   if n < 2 { return false }
   for witness in witnesses {
     if n % witness == 0 { return n == witness }
