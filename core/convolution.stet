@@ -4,6 +4,11 @@
 // vector of floats. So every step is a whole vector instruction, with no shuffles. The floats only
 // ever hold integers, and a fused multiply-add recovers what a product rounds away, so the
 // arithmetic is exact. The primes' product is above 2^183, and no column is above 2^162.
+
+part proofs/convolution
+
+must only panic explicitly
+
 import big { Nat }
 import ./word { Divisor, Sum }
 
@@ -11,17 +16,18 @@ import ./word { Divisor, Sum }
 type Row = [F64; 4]
 
 const max_levels = 36
+pub const max_size = 1 << max_levels
 
 // Each is 1 more than a multiple of 2^max_levels, so a power of a non-square has that order.
 const moduli: [u64; 4] = [(1020 << 36) + 1, (1005 << 36) + 1, (1002 << 36) + 1, (978 << 36) + 1]
 const non_squares: [u64; 4] = [7, 7, 5, 7]
 
 // The columns of a product, where column `size + n` has been added to column n.
-pub type Columns { rows: List<Row> }
+pub type Columns { rows: List<Row> } where rows.size > 0
 
 // The size can't be above 2^36, which would take two terabytes for each operand.
 pub fn Columns.of(a: [u64], b: [u64], size: Size) -> Columns {
-  require size.is_power_of_two(), 2 <= size <= 1 << max_levels, a.size <= size, b.size <= size
+  require size.is_power_of_two(), 2 <= size <= max_size, a.size <= size, b.size <= size
 
   twiddles = twiddles_for(size)
   scale = scales[size.trailing_zeros()]
@@ -102,6 +108,7 @@ inline fn minus(a: Row, b: Row) -> Row {
 
 simd fn load(words: [u64], size: Size) -> List<Row> {
   require words.size <= size
+  claim result.size == size
 
   var rows = List.filled(size, [0.0; 4])
   for at, word in words {
@@ -131,6 +138,10 @@ simd fn square_rows(edit rows: [Row], scale: Row) {
 const cached_rows = 256
 
 simd fn twiddles_for(size: Size) -> List<Row> {
+  require size.is_power_of_two(), 2 <= size <= max_size
+  claim result.size == size / 2
+
+  proof levels_of(size)
   var twiddles = List.filled(size / 2, [1.0; 4])
   for level in 0..size.trailing_zeros() - 1 {
     done = 1 << level
@@ -144,8 +155,10 @@ simd fn twiddles_for(size: Size) -> List<Row> {
 // Nothing is reduced on the way. A level adds little more than half the prime to each row, so
 // after 36 of them a row is below 22 times the prime, which `times` still accepts.
 fn forward(edit rows: [Row], twiddles: [Row], node: Size) {
+  proved require is_block(rows.size, node, twiddles.size)
   decreases rows.size
 
+  proof parts_are_blocks(rows.size, node, twiddles.size)
   if rows.size.trailing_zeros() % 2 == 1 {
     split_root(edit rows)
     half = rows.size / 2
@@ -158,6 +171,7 @@ fn forward(edit rows: [Row], twiddles: [Row], node: Size) {
     }
   } else {
     for pass in 0..rows.size.trailing_zeros() / 2 {
+      proof pass_has_twiddles(rows.size, node, twiddles.size, pass)
       split_in_four(edit rows, rows.size >> (2 * pass), twiddles, node << (2 * pass))
     }
   }
@@ -166,8 +180,10 @@ fn forward(edit rows: [Row], twiddles: [Row], node: Size) {
 // This takes `forward`'s steps in the opposite order. Rows stay below 1.1 times the prime, or
 // twice that after `split_root`.
 fn backward(edit rows: [Row], twiddles: [Row], node: Size) {
+  proved require is_block(rows.size, node, twiddles.size)
   decreases rows.size
 
+  proof parts_are_blocks(rows.size, node, twiddles.size)
   if rows.size.trailing_zeros() % 2 == 1 {
     half = rows.size / 2
     for part in 0..2 { backward(edit rows[part * half..][..half], twiddles, part) }
@@ -181,6 +197,7 @@ fn backward(edit rows: [Row], twiddles: [Row], node: Size) {
     join_four(edit rows, rows.size, twiddles, node)
   } else {
     for pass in reverse 0..rows.size.trailing_zeros() / 2 {
+      proof pass_has_twiddles(rows.size, node, twiddles.size, pass)
       join_four(edit rows, rows.size >> (2 * pass), twiddles, node << (2 * pass))
     }
   }
@@ -199,8 +216,11 @@ simd fn split_root(edit rows: [Row]) {
 
 // Does two levels of each block, where the blocks are at consecutive nodes.
 simd fn split_in_four(edit rows: [Row], block_size: Size, twiddles: [Row], first_node: Size) {
+  proved require block_size > 0, 2 * (first_node + rows.size / block_size) <= twiddles.size
+
   quarter = block_size / 4
   for block in 0..rows.size / block_size {
+    proof scaling_keeps_order(block, rows.size / block_size, block_size)
     node = first_node + block
     (w, left_w, right_w) = (twiddles[node], twiddles[2 * node], twiddles[2 * node + 1])
     edit part = rows[block * block_size..][..4 * quarter]
@@ -218,8 +238,11 @@ simd fn split_in_four(edit rows: [Row], block_size: Size, twiddles: [Row], first
 }
 
 simd fn join_four(edit rows: [Row], block_size: Size, twiddles: [Row], first_node: Size) {
+  proved require block_size > 0, 2 * (first_node + rows.size / block_size) <= twiddles.size
+
   quarter = block_size / 4
   for block in 0..rows.size / block_size {
+    proof scaling_keeps_order(block, rows.size / block_size, block_size)
     node = first_node + block
     (w, left_w, right_w) = (twiddles[node], twiddles[2 * node], twiddles[2 * node + 1])
     edit part = rows[block * block_size..][..4 * quarter]
@@ -267,7 +290,7 @@ const scales: List<Row> = List.filled_by(max_levels + 1, level => {
 
 fn by_lane<T: Plain>(item: fn(Int) -> T) -> [T; 4] { [item(0), item(1), item(2), item(3)] }
 
-fn centered(remainders: [u64; 4]) -> Row { reduced(by_lane(lane => F64(Int(remainders[lane])))) }
+fn centered(remainders: [u64; 4]) -> Row { reduced(by_lane(lane => F64(remainders[lane]))) }
 
 fn cofactor(lane: Int) -> Nat {
   var product = Nat.from_u64(1)

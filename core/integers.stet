@@ -2,6 +2,8 @@
 
 part proofs/integers
 
+must only panic explicitly
+
 import big { Nat }
 import ./values
 

@@ -3,6 +3,8 @@
 
 part proofs/products
 
+must only panic explicitly
+
 import ./convolution { Columns }
 import ./numbers { by_multiple, congruent, multiples_between, transitive }
 import ./radix { Radix, base_is_large, place_of_word, word_at }
@@ -51,7 +53,7 @@ pub fn multiply(radix: Radix, a: [u64], b: [u64], size: Size) -> List<u64> {
 // can't be zero.
 pub fn divide(radix: Radix, a: [u64], b: [u64], size: Size) -> List<u64> {
   require size > 0, b.size > 0, b[0] % radix.prime != 0
-  proved require radix.holds(a), radix.holds(b)
+  proved require radix.holds(a), radix.holds(b), size <= 1 << 50
   decreases size
   claim radix.holds(result) and result.size == size
   claim if size <= max_proved_words or is_short(radix, radix.value(b)) {
@@ -88,7 +90,7 @@ pub fn raise(radix: Radix, a: [u64], exponent: u64, size: Size) -> List<u64> {
   spec n = radix.value(a)
   spec modulus = radix.word_place(size)
   require exponent >= 1
-  proved require radix.holds(a)
+  proved require radix.holds(a), size <= 1 << 50
   claim radix.holds(result) and result.size == size
   claim if size <= max_proved_words { congruent(radix.value(result), n.power(exponent), modulus) }
 
@@ -155,6 +157,7 @@ fn multiply_into(edit out: [u64], base: Divisor, a: [u64], b: [u64]) -> Sum {
     sum = multiply_into(edit out[..spoiled], base, a.first_items(spoiled), b.first_items(spoiled))
   }
 
+  if size > convolution.max_size { panic("a transform this long would take terabytes") }
   columns = Columns.of(a, b, size)
   for column in spoiled..out.size {
     invariant all_below(out[..column], base.value)
@@ -292,11 +295,14 @@ fn invert_digit(digit: Int, prime: Int) -> u64 {
   while smaller > 1 {
     decreases smaller
     invariant 0 <= smaller < larger <= prime
+    invariant factor.abs() * larger + previous.abs() * smaller == prime
+    invariant (factor > 0 and previous <= 0) or (factor < 0 and previous >= 0)
     invariant congruent(larger, previous * digit, prime)
     invariant congruent(smaller, factor * digit, prime)
 
     proof {
       times = larger / smaller
+      factor_stays_small(previous, factor, larger, smaller, prime)
       numbers.products_agree(times, times, smaller, factor * digit, prime)
       numbers.sums_agree(larger, previous * digit, times * smaller, times * (factor * digit), prime)
     }

@@ -6,6 +6,8 @@
 
 part proofs/radix
 
+must only panic explicitly
+
 import big
 import ./numbers { congruent, digit_of }
 import ./values { word_or_zero }
@@ -55,6 +57,9 @@ pub fn Radix.new(prime: u64) -> Radix {
     digits_per_word += 1
   }
 
+  proof power_grows_with_base(2, prime, digits_per_word)
+  proof power_grows_with_exponent(2, 63, digits_per_word)
+  proof shift_is_power(63)
   Radix { prime, digits_per_word, base: Divisor(base) }
 }
 
@@ -125,6 +130,7 @@ pub fn Radix.pack(self, digits: [u64]) -> List<u64> {
   claim @holds(result) and @value(result) == values.full_value(digits, @prime)
 
   words = List.filled_by(@words_for(digits.size), at => {
+    proof scaling_keeps_order(at, @words_for(digits.size), @digits_per_word)
     @pack_word(digits[at * @digits_per_word..].first_items(@digits_per_word))
   })
 
@@ -144,6 +150,7 @@ fn Radix.pack_word(self, digits: [u64]) -> u64 {
 
     proof values.lowest_word(digits[at..], @prime)
     proof scaling_keeps_order(word, @place(digits.size - at - 1), @prime)
+    proof word_has_room(self, digits.size - at)
     word = word * @prime + digit
   }
 

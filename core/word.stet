@@ -2,6 +2,8 @@
 
 part proofs/word
 
+must only panic explicitly
+
 import ./numbers { congruent }
 
 // A divisor with its reciprocal, so that a division takes two multiplications. The method is from
@@ -119,6 +121,7 @@ pub inline fn Divisor.mul_mod(self, a: u64, b: u64) -> u64 {
 }
 
 pub inline fn Divisor.sub_mod(self, a: u64, b: u64) -> u64 {
+  proved require b <= @value
   claim result == if a >= b { a - b } else { a - b + @value }
 
   if a >= b { a - b } else { @value - (b - a) }
@@ -200,6 +203,8 @@ pub fn is_prime(n: u64) -> Bool {
 }
 
 fn passes_miller_rabin(modulus: Divisor, witness: u64) -> Bool {
+  require modulus.value >= 2
+
   minus_one = modulus.value - 1
   twos = minus_one.trailing_zeros()
   var power = modulus.pow_mod(witness, minus_one >> twos)

@@ -2,6 +2,8 @@
 
 part proofs/word_roots
 
+must only panic explicitly
+
 import ./numbers { by_multiple, congruent, multiples_between, products_agree, transitive }
 import ./primes { is_prime }
 import ./radix { Radix, base_is_large }

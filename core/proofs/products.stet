@@ -214,3 +214,18 @@ proof fn significant_words(radix: Radix, words: [u64], size: Size) {
     prove radix.low_value(words, kept.size) >= radix.word_place(kept.size - 1)
   }
 }
+
+proof fn factor_stays_small(previous: Int, factor: Int, larger: Int, smaller: Int, prime: Int) {
+  spec next = previous - larger / smaller * factor
+
+  require 0 < smaller < larger, factor.abs() * larger + previous.abs() * smaller == prime
+  require (factor > 0 and previous <= 0) or (factor < 0 and previous >= 0)
+
+  claim next.abs() * smaller + factor.abs() * (larger % smaller) == prime
+  claim if factor > 0 { -prime <= next < previous } else { previous < next <= prime }
+
+  scaling_keeps_order(0, larger / smaller, factor.abs())
+  prove next.abs() == previous.abs() + larger / smaller * factor.abs()
+  multiply_both_sides(larger, larger / smaller * smaller + larger % smaller, factor.abs())
+  scaling_keeps_order(0, smaller, next.abs())
+}
