@@ -59,3 +59,17 @@ test "long quotients agree too" {
   expect_quotient(radix, a, b, size)
   expect_quotient(radix, a[..3], b, size + 200)
 }
+
+// The proofs stop short of the transforms, and how their columns wrap depends on all three sizes.
+test "long products of any shape agree too" (seed: u64) {
+  var rng = random.new(seed)
+  radix = Radix(u64(primes[rng.below(primes.size)]))
+  a = random_words(edit rng, rng.between(max_proved_words, 400), radix.base.value) + [1]
+  b = random_words(edit rng, rng.between(max_proved_words, 400), radix.base.value) + [1]
+  size = rng.between(max_proved_words, a.size + b.size + 2)
+
+  // Long multiplication is proved at every size, and is quicker to compare with than big integers.
+  var expected = List.filled(size, u64(0))
+  _ = long_multiply(edit expected, radix.base, a.first_items(size), b)
+  expect multiply(radix, a, b, size) == expected
+}

@@ -53,3 +53,32 @@ test is_prime {
   3_215_031_751             => false  // This passes for 2, 3, 5 and 7.
   3_825_123_056_546_413_051 => false  // This passes for every witness but 37.
 }
+
+// The proofs about square roots rely on this function, which is only tested.
+test "the first composite to pass each run of witnesses is refused" {
+  n: u64 = each(
+    2047,
+    1_373_653,
+    25_326_001,
+    3_215_031_751,
+    2_152_302_898_747,
+    3_474_749_660_383,
+    341_550_071_728_321,
+    3_825_123_056_546_413_051,
+  )
+  expect passes_miller_rabin(Divisor(n), 2) and not is_prime(n)
+}
+
+test "larger primes are those that a sieve finds" {
+  start = each(1 << 20, (1 << 32) - 1000, 1 << 40)
+  var has_factor = List.filled(2000, false)
+  for factor in 2..=(start + 2000).isqrt() {
+    var at = (-start).floor_mod(factor)
+    while at < 2000 {
+      has_factor[at] = true
+      at += factor
+    }
+  }
+
+  for at, is_composite in has_factor { expect is_prime(u64(start + at)) != is_composite }
+}

@@ -1,6 +1,6 @@
 import padic { Padic, Prime }
 import random
-import ../core/plain { primes }
+import ../core/plain { power, primes }
 import ./model { answers, completion, ends_in, exact, expect_exactly_known, random_value }
 
 expect Prime(1) fails :not_prime(1)
@@ -49,6 +49,15 @@ test "truncating forgets digits and never adds one" (seed: u64, precision: i8) {
   shorter = x.truncate(precision)
   expect shorter.precision == min(x.precision, precision)
   expect ends_in(completion(x, 0), shorter) and shorter.agrees_with(x)
+}
+
+test "values agree exactly when they have the same digits wherever both are known" (seed: u64) {
+  var rng = random.new(seed)
+  x = random_value(edit rng, Prime(primes[rng.below(primes.size)]))
+  y = x.add(random_value(edit rng, x.prime))
+  known = min(x.precision, y.precision)
+  expect x.agrees_with(y)
+    == (completion(x, 0).sub(completion(y, 0)).valuation(x.prime.value()) >= known)
 }
 
 test "values that differ in a known digit don't agree" {
@@ -147,4 +156,22 @@ test "the extreme exponents work, or are refused as out of range" {
   expect Padic.zero(two, 4).pow(0) == Padic.from_int(two, 1, 1)
   expect Padic.from_int(two, 2, 4).pow(Int.max_value()) fails :out_of_range
   expect Padic.from_int(two, 4, 4).pow(Int.min_value()) fails :out_of_range
+}
+
+// With one digit in a word, these lengths are beyond the proofs, and reach each faster method.
+test "long results have the right digits, and as many as short ones would" {
+  (p, digits) = (3_037_000_507, each(160, 257, 330, 520))
+  x = Padic.from_fraction(Prime(p), 1, 1_000_003 * p, digits - 1)
+  y = Padic.from_fraction(Prime(p), -5, 999_983, digits + 7)
+  expect x.mul(y) == Padic.from_big_fraction(
+    x.prime,
+    power(5, 1).neg(),
+    power(p, 1).mul_int(1_000_003 * 999_983),
+    digits - 1,
+  )
+  expect x.div(y) == Padic.from_fraction(x.prime, -999_983, 5_000_015 * p, digits - 1)
+  expect y.pow(3) == Padic.from_fraction(x.prime, -125, 999_983.pow(3), digits + 7)
+  expect y.pow(-3) == Padic.from_fraction(x.prime, 999_983.pow(3), -125, digits + 7)
+  root = x.mul(x).sqrt()
+  expect root == x or root == x.neg()
 }
