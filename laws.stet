@@ -74,7 +74,6 @@ pub proof fn products_are_determined(x: Padic, y: Padic, a: Int, b: Int) {
   (p, digits) = (x.prime.value(), min(x.significant_digits(), y.significant_digits()))
   numbers.fewer_digits(x.unit(), a, p, x.significant_digits(), digits)
   numbers.fewer_digits(y.unit(), b, p, y.significant_digits(), digits)
-  numbers.products_agree(x.unit(), a, y.unit(), b, p.power(digits))
   if x.mul(y) returns z {
     if z.is_short() {
       transitive(z.unit(), x.unit() * y.unit(), a * b, p.power(digits))

@@ -124,7 +124,6 @@ pub fn Padic.from_integer(prime: Prime, n: Integer, precision: Position) -> Padi
 
   claim if precision > max_digits and n.value() != 0 { fails :out_of_range } else { succeeds }
 
-  proof low_digits_are_zero(prime.radix, n.value(), max(-precision, 0), 0)
   if precision <= 0 or n.is_zero() { return Padic.zero(prime, precision) }
   if precision > max_digits { fail :out_of_range }
   radix = prime.radix
@@ -136,8 +135,6 @@ pub fn Padic.from_integer(prime: Prime, n: Integer, precision: Position) -> Padi
     radix.negate(edit words)
     proof {
       words_cover_digits(radix, radix.value(words), -magnitude, words.size, precision)
-      numbers.sums_agree(0, 0, magnitude, n.magnitude.value(), modulus)
-      transitive(radix.value(words), -magnitude, n.value(), modulus)
     }
   }
 

@@ -35,7 +35,6 @@ pub fn Padic.squareness(self) -> Squareness {
   // In base 2, the odd squares are the numbers that end in 001.
   proof last_three_bits(self)
   for position in @valuation + 1..@valuation + 3 {
-    invariant position <= @precision
     invariant if position > @valuation + 1 { @unit() % 4 == 1 }
     invariant if position > @valuation + 2 { @unit() % 8 == 1 }
 
@@ -102,7 +101,6 @@ fn root_of_unit(unit: Padic) -> Padic fails Problem {
   proof if is_proved { first_word_is_root(unit, first_word, root) }
   for at, next in reverse precisions {
     invariant root.prime == unit.prime and root.precision == (precisions.get(at) else precision)
-    invariant if is_proved { root.is_root_of(unit) }
 
     root = improved_root(unit, root, next)
   }

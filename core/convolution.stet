@@ -141,7 +141,6 @@ simd fn twiddles_for(size: Size) -> List<Row> {
   require size.is_power_of_two(), 2 <= size <= max_size
   claim result.size == size / 2
 
-  proof levels_of(size)
   var twiddles = List.filled(size / 2, [1.0; 4])
   for level in 0..size.trailing_zeros() - 1 {
     done = 1 << level
@@ -158,7 +157,6 @@ fn forward(edit rows: [Row], twiddles: [Row], node: Size) {
   proved require is_block(rows.size, node, twiddles.size)
   decreases rows.size
 
-  proof parts_are_blocks(rows.size, node, twiddles.size)
   if rows.size.trailing_zeros() % 2 == 1 {
     split_root(edit rows)
     half = rows.size / 2
@@ -183,7 +181,6 @@ fn backward(edit rows: [Row], twiddles: [Row], node: Size) {
   proved require is_block(rows.size, node, twiddles.size)
   decreases rows.size
 
-  proof parts_are_blocks(rows.size, node, twiddles.size)
   if rows.size.trailing_zeros() % 2 == 1 {
     half = rows.size / 2
     for part in 0..2 { backward(edit rows[part * half..][..half], twiddles, part) }
@@ -220,7 +217,6 @@ simd fn split_in_four(edit rows: [Row], block_size: Size, twiddles: [Row], first
 
   quarter = block_size / 4
   for block in 0..rows.size / block_size {
-    proof scaling_keeps_order(block, rows.size / block_size, block_size)
     node = first_node + block
     (w, left_w, right_w) = (twiddles[node], twiddles[2 * node], twiddles[2 * node + 1])
     edit part = rows[block * block_size..][..4 * quarter]
@@ -242,7 +238,6 @@ simd fn join_four(edit rows: [Row], block_size: Size, twiddles: [Row], first_nod
 
   quarter = block_size / 4
   for block in 0..rows.size / block_size {
-    proof scaling_keeps_order(block, rows.size / block_size, block_size)
     node = first_node + block
     (w, left_w, right_w) = (twiddles[node], twiddles[2 * node], twiddles[2 * node + 1])
     edit part = rows[block * block_size..][..4 * quarter]

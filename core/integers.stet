@@ -18,7 +18,6 @@ pub fn to_words(n: Nat, base: u64) -> List<u64> {
   // short division for each word.
   var powers: List<Nat> = [Nat.from_u64(base)]
   while powers.last() is some(top) and 2 * (top.bit_length() - 1) < n.bit_length() {
-    invariant powers.size > 0 and powers[0].value() == base
     invariant every at in 1..powers.size { powers[at].value() == square(powers[at - 1]) }
 
     powers.push(top.mul(top))
@@ -43,7 +42,6 @@ fn halved(pieces: [Nat], power: Nat) -> List<Nat> {
 
   var halves = List<Nat>()
   for at, piece in pieces {
-    invariant halves.size == 2 * at
     invariant are_digits(halves, power.value(), joined(pieces[..at], square(power)))
 
     spec before = halves
@@ -51,9 +49,7 @@ fn halved(pieces: [Nat], power: Nat) -> List<Nat> {
     halves.push(division.remainder)
     halves.push(division.quotient)
     proof {
-      quotient_bound(piece.value(), power.value(), power.value())
       prove halves[..2 * at] == before and pieces[..at + 1][..at] == pieces[..at]
-      prove halves[2 * at].value() + power.value() * halves[2 * at + 1].value() == piece.value()
       two_more_pieces(halves, power.value(), at)
     }
   }

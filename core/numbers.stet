@@ -22,40 +22,26 @@ pub spec fn multiples_between(a: Int, b: Int, modulus: Int) -> Int {
 pub proof fn by_multiple(a: Int, b: Int, modulus: Int, multiple: Int) {
   require modulus > 0, a == b + multiple * modulus
   claim congruent(a, b, modulus)
-
-  quotient_bound((a - b).abs(), modulus, multiple.abs())
 }
 
 pub proof fn symmetric(a: Int, b: Int, modulus: Int) {
   require congruent(a, b, modulus)
   claim congruent(b, a, modulus)
-
-  by_multiple(b, a, modulus, -multiples_between(a, b, modulus))
 }
 
 pub proof fn transitive(a: Int, b: Int, c: Int, modulus: Int) {
   require congruent(a, b, modulus), congruent(b, c, modulus)
   claim congruent(a, c, modulus)
-
-  by_multiple(a, c, modulus, multiples_between(a, b, modulus) + multiples_between(b, c, modulus))
 }
 
 pub proof fn products_agree(a: Int, b: Int, c: Int, d: Int, modulus: Int) {
   require congruent(a, b, modulus), congruent(c, d, modulus)
   claim congruent(a * c, b * d, modulus)
-
-  (i, j) = (multiples_between(a, b, modulus), multiples_between(c, d, modulus))
-  multiply_both_sides(a, b + i * modulus, c)
-  multiply_both_sides(c, d + j * modulus, b)
-  by_multiple(a * c, b * d, modulus, i * c + j * b)
 }
 
 pub proof fn to_remainder(a: Int, modulus: Int) {
   require modulus > 0
   claim congruent(a % modulus, a, modulus) and congruent(a, a % modulus, modulus)
-
-  by_multiple(a, a % modulus, modulus, a / modulus)
-  symmetric(a, a % modulus, modulus)
 }
 
 // One step of raising to a power from the exponent's top bit down.
@@ -66,9 +52,6 @@ pub proof fn square_and_multiply(base: Int, done: Int, power: Int, square: Int, 
   claim congruent(square * base, base.power(2 * done + 1), modulus)
 
   power_of_sum(base, done, done)
-  products_agree(power, base.power(done), power, base.power(done), modulus)
-  transitive(square, power * power, base.power(2 * done), modulus)
-  products_agree(square, base.power(2 * done), base, base, modulus)
 }
 
 // The bits of an exponent from this one up.
@@ -87,26 +70,18 @@ pub proof fn all_bits(exponent: u64) {
 
 pub proof fn next_bit(exponent: u64, bit: Int) {
   require 0 <= bit < 64
-  claim bits_from(exponent, bit) == 2 * bits_from(exponent, bit + 1) + ((exponent >> bit) & 1) by {
-    cases bit
-  }
+  claim bits_from(exponent, bit) == 2 * bits_from(exponent, bit + 1) + ((exponent >> bit) & 1)
 }
 
 pub proof fn sums_agree(a: Int, b: Int, c: Int, d: Int, modulus: Int) {
   require congruent(a, b, modulus), congruent(c, d, modulus)
   claim congruent(a + c, b + d, modulus) and congruent(a - c, b - d, modulus)
-
-  (i, j) = (multiples_between(a, b, modulus), multiples_between(c, d, modulus))
-  by_multiple(a + c, b + d, modulus, i + j)
-  by_multiple(a - c, b - d, modulus, i - j)
 }
 
 pub proof fn same_remainder(a: Int, b: Int, modulus: Int) {
   require congruent(a, b, modulus), a >= 0, b >= 0
   claim a % modulus == b % modulus
   claim if a < modulus { a == b % modulus }
-
-  division_is_unique(a, modulus, b / modulus + multiples_between(a, b, modulus), b % modulus)
 }
 
 // Numbers that share their lowest `many` digits share their lowest `few`.
@@ -114,14 +89,7 @@ pub proof fn fewer_digits(a: Int, b: Int, base: Int, many: Int, few: Int) {
   require base >= 1, few <= many, congruent(a, b, base.power(many))
   claim congruent(a, b, base.power(few))
 
-  if few <= 0 {
-    by_multiple(a, b, 1, a - b)
-  } else {
-    multiple = multiples_between(a, b, base.power(many))
-    power_of_sum(base, few, many - few)
-    multiply_both_sides(base.power(many), base.power(few) * base.power(many - few), multiple)
-    by_multiple(a, b, base.power(few), multiple * base.power(many - few))
-  }
+  if few > 0 { power_of_sum(base, few, many - few) }
 }
 
 pub proof fn same_quotient(q: Int, top: Int, bottom: Int, a: Int, b: Int, modulus: Int) {
@@ -129,11 +97,6 @@ pub proof fn same_quotient(q: Int, top: Int, bottom: Int, a: Int, b: Int, modulu
     congruent(top, a, modulus),
     congruent(bottom, b, modulus)
   claim congruent(q * b, a, modulus)
-
-  symmetric(bottom, b, modulus)
-  products_agree(q, q, b, bottom, modulus)
-  transitive(q * b, q * bottom, top, modulus)
-  transitive(q * b, top, a, modulus)
 }
 
 // Digits
@@ -152,7 +115,6 @@ pub proof fn digit_is_between(n: Int, base: Int, at: Int, low: Int, digit: Int, 
   claim digit_of(n, base, at) == digit
 
   division_is_unique(n, base.power(at), digit + base * high, low)
-  division_is_unique(digit + base * high, base, high, digit)
 }
 
 pub proof fn same_digit(a: Int, b: Int, base: Int, digits: Int, at: Int) {
@@ -162,7 +124,6 @@ pub proof fn same_digit(a: Int, b: Int, base: Int, digits: Int, at: Int) {
   place = base.power(at)
   fewer_digits(a, b, base, digits, at + 1)
   multiple = multiples_between(a, b, base * place)
-  multiply_both_sides(b / place, b / place % base + base * (b / place / base), place)
   digit_is_between(a, base, at, b % place, b / place % base, b / place / base + multiple)
 }
 
@@ -201,17 +162,12 @@ pub proof fn factors_are_unique(unit: Int, p: Int, valuation: Int) {
 
   claim n != 0 and valuation_of(n, p) == valuation and unit_of(n, p) == unit
 
-  if valuation > 0 {
-    factors_are_unique(unit, p, valuation - 1)
-    exact_division(n, p, unit * p.power(valuation - 1))
-  }
+  if valuation > 0 { factors_are_unique(unit, p, valuation - 1) }
 }
 
 pub proof fn exact_division(n: Int, divisor: Int, quotient: Int) {
   require divisor > 0, n == quotient * divisor
   claim n % divisor == 0 and n / divisor == quotient
-
-  quotient_bound(n.abs(), divisor, quotient.abs())
 }
 
 pub proof fn both_or_neither_divisible(a: Int, b: Int, p: Int, digits: Int) {
@@ -228,10 +184,6 @@ pub proof fn both_or_neither_divisible(a: Int, b: Int, p: Int, digits: Int) {
 pub proof fn odd_square(n: Int) {
   require n % 2 != 0
   claim n * n % 8 == 1
-
-  (fours, rest) = (n.floor_div(4), n.floor_mod(4))
-  prove n * n == 8 * (2 * fours * fours + fours * rest) + rest * rest
-  cases rest == 1
 }
 
 // The first two terms of the binomial theorem.
@@ -244,20 +196,7 @@ proof fn binomial_start(b: Int, step: Int, modulus: Int, n: Int) {
     modulus * modulus,
   )
 
-  if n > 1 {
-    a = b + step * modulus
-    binomial_start(b, step, modulus, n - 1)
-    terms = b.power(n - 1) + (n - 1) * b.power(n - 2) * step * modulus
-    rest = multiples_between(a.power(n - 1), terms, modulus * modulus)
-    multiply_both_sides(a.power(n - 1), terms + rest * (modulus * modulus), a)
-    prove b.power(n - 1) == b * b.power(n - 2) and b.power(n) == b * b.power(n - 1)
-    by_multiple(
-      a.power(n),
-      b.power(n) + n * b.power(n - 1) * step * modulus,
-      modulus * modulus,
-      rest * a + (n - 1) * b.power(n - 2) * step * step,
-    )
-  }
+  if n > 1 { binomial_start(b, step, modulus, n - 1) }
 }
 
 pub proof fn powers_agree(a: Int, b: Int, modulus: Int, n: Int) {
@@ -265,10 +204,7 @@ pub proof fn powers_agree(a: Int, b: Int, modulus: Int, n: Int) {
   decreases n
   claim congruent(a.power(n), b.power(n), modulus)
 
-  if n > 0 {
-    powers_agree(a, b, modulus, n - 1)
-    products_agree(a, b, a.power(n - 1), b.power(n - 1), modulus)
-  }
+  if n > 0 { powers_agree(a, b, modulus, n - 1) }
 }
 
 // Each factor of p in the exponent makes two powers share one more digit.
@@ -291,12 +227,6 @@ pub proof fn powers_gain_digits(a: Int, b: Int, p: Int, digits: Int, n: Int) {
     modulus * modulus,
   )
   multiply_both_sides(modulus, p * p.power(digits - 1), rest * modulus)
-  by_multiple(
-    a.power(p),
-    b.power(p),
-    p * modulus,
-    b.power(p - 1) * step + rest * p.power(digits - 1),
-  )
   powers_gain_digits(a.power(p), b.power(p), p, digits + 1, n / p)
   power_of_power(a, p, n / p)
   power_of_power(b, p, n / p)

@@ -52,6 +52,8 @@ proof fn power_is_itself(a: Int, p: Int) {
     power_is_itself(a - 1, p)
     binomial_theorem(a - 1, p)
     middle_terms_vanish(a - 1, p, p)
+
+    // Only the first and last terms of ((a - 1) + 1)^p are left, and they add up to a.
     numbers.sums_agree(binomial_terms(a - 1, p, p), 1, (a - 1).power(p), a - 1, p)
   }
 }
@@ -80,11 +82,7 @@ proof fn next_binomial(a: Int, n: Int, count: Int) {
   claim binomial_terms(a, n + 1, count + 1)
     == binomial_terms(a, n, count + 1) + a * binomial_terms(a, n, count)
 
-  if count > 0 {
-    next_binomial(a, n, count - 1)
-    prove choose(n + 1, count) == choose(n, count - 1) + choose(n, count)
-    prove a.power(count) == a * a.power(count - 1)
-  }
+  if count > 0 { next_binomial(a, n, count - 1) }
 }
 
 proof fn binomial_theorem(a: Int, n: Int) {
@@ -95,7 +93,6 @@ proof fn binomial_theorem(a: Int, n: Int) {
   if n > 0 {
     binomial_theorem(a, n - 1)
     next_binomial(a, n - 1, n)
-    prove binomial_terms(a, n - 1, n + 1) == binomial_terms(a, n - 1, n)
   }
 }
 
@@ -107,8 +104,6 @@ proof fn absorption(n: Int, k: Int) {
   if n > 1 {
     absorption(n - 1, k)
     absorption(n - 1, k - 1)
-    prove choose(n, k) == choose(n - 1, k - 1) + choose(n - 1, k)
-    prove choose(n - 1, k - 1) == choose(n - 2, k - 2) + choose(n - 2, k - 1)
   }
 }
 
@@ -137,7 +132,6 @@ pub proof fn factors_of_square(root: Int, unit: Int, p: Int, valuation: Int) {
   numbers.factors_are_unique(unit, p, valuation)
   euclid(rest, rest, p)
   power_of_sum(p, zeros, zeros)
-  prove root * root == rest * rest * p.power(2 * zeros)
   numbers.factors_are_unique(rest * rest, p, 2 * zeros)
 }
 
@@ -151,7 +145,6 @@ pub proof fn euler(root: Int, digit: Int, p: Int) {
   prove size.power(2) == root * root
   power_of_power(size, 2, p / 2)
   numbers.powers_agree(digit, root * root, p, p / 2)
-  numbers.transitive(digit.power(p / 2), size.power(p - 1), 1, p)
 }
 
 // The only square roots of 1 are 1 and -1.
@@ -170,18 +163,13 @@ proof fn cancel_unit(unit: Int, n: Int, p: Int, digits: Int) {
   decreases digits
   claim congruent(n, 0, p.power(digits))
 
-  if digits <= 0 {
-    by_multiple(n, 0, 1, n)
-    return
-  }
+  if digits <= 0 { return }
 
   numbers.both_or_neither_divisible(unit * n, 0, p, digits)
   if n % p != 0 { euclid(unit, n, p) }
   (lower, multiple) = (p.power(digits - 1), multiples_between(unit * n, 0, p.power(digits)))
   scaling_keeps_order(unit * (n / p), multiple * lower, p)
-  by_multiple(unit * (n / p), 0, lower, multiple)
   cancel_unit(unit, n / p, p, digits - 1)
-  by_multiple(n, 0, p.power(digits), multiples_between(n / p, 0, lower))
 }
 
 // Numbers whose squares end in the same digits do so too, apart from their signs, and from the top

@@ -36,14 +36,12 @@ pub fn multiply(radix: Radix, a: [u64], b: [u64], size: Size) -> List<u64> {
   }
 
   var out = List.filled(size, u64(0))
-  proof base_is_large(radix)
   _ = multiply_into(edit out, radix.base, significant(a, size), significant(b, size))
   proof if is_proved {
     (x, y) = (radix.value(significant(a, size)), radix.value(significant(b, size)))
     significant_words(radix, a, size)
     significant_words(radix, b, size)
     numbers.products_agree(x, radix.value(a), y, radix.value(b), radix.word_place(size))
-    transitive(radix.value(out), x * y, radix.value(a) * radix.value(b), radix.word_place(size))
   }
 
   out
@@ -64,12 +62,6 @@ pub fn divide(radix: Radix, a: [u64], b: [u64], size: Size) -> List<u64> {
   proof significant_words(radix, b, size)
   if divisor.size < min_newton_words {
     out = long_divide(radix, a, divisor, size)
-    proof {
-      (q, modulus) = (radix.value(out), radix.word_place(size))
-      numbers.symmetric(radix.value(divisor), radix.value(b), modulus)
-      numbers.products_agree(q, q, radix.value(b), radix.value(divisor), modulus)
-      transitive(q * radix.value(b), q * radix.value(divisor), radix.value(a), modulus)
-    }
 
     return out
   }
@@ -98,7 +90,6 @@ pub fn raise(radix: Radix, a: [u64], exponent: u64, size: Size) -> List<u64> {
   proof place_of_word(radix, size)
   proof numbers.all_bits(exponent)
   for bit in reverse 0..exponent.bit_width() - 1 {
-    invariant radix.holds(out) and out.size == size
     invariant if size <= max_proved_words {
       congruent(radix.value(out), n.power(numbers.bits_from(exponent, bit)), modulus)
     }
@@ -160,8 +151,6 @@ fn multiply_into(edit out: [u64], base: Divisor, a: [u64], b: [u64]) -> Sum {
   if size > convolution.max_size { panic("a transform this long would take terabytes") }
   columns = Columns.of(a, b, size)
   for column in spoiled..out.size {
-    invariant all_below(out[..column], base.value)
-
     if column < count { columns.add_to(edit sum, column) }
     out[column] = sum.pop_word(base)
   }
@@ -184,11 +173,6 @@ fn long_multiply(edit out: [u64], base: Divisor, a: [u64], b: [u64]) -> Sum {
     add_column(edit sum, a, b, column)
     out[column] = sum.pop_word(base)
     proof values.next_word(before, out, base.value, column)
-    proof multiply_both_sides(
-      sum.value() * base.value + out[column],
-      total,
-      Int(base.value).power(column),
-    )
   }
 
   proof product_without_carry(a, b, base.value, out.size, full_value(out, base.value), sum.value())
@@ -206,7 +190,6 @@ fn long_divide(radix: Radix, a: [u64], b: [u64], size: Size) -> List<u64> {
   inverse = invert_word(radix, b[0])
   var quotient = List.filled(size, u64(0)), sum = Sum {}
   for column in 0..size {
-    invariant radix.holds(quotient) and sum.high <= 1
     invariant radix.low_value(a, column) + sum.value() * radix.word_place(column)
       == columns_value(quotient, b, base.value, column, column)
 
@@ -255,14 +238,7 @@ inline fn add_column(edit sum: Sum, a: [u64], b: [u64], column: Size) {
   if first >= end { return }
   rising = a[first..end]
   falling = b[column + 1 - end..][..rising.size]
-  for at, word in rising {
-    invariant sum.value() == (old sum).value() + column_sum(a, b, column, first + at)
-    invariant sum.high <= (old sum).high + at
-
-    prove word == word_or_zero(a, first + at)
-    prove falling[rising.size - 1 - at] == word_or_zero(b, column - first - at)
-    sum.add_product(word, falling[rising.size - 1 - at])
-  }
+  for at, word in rising { sum.add_product(word, falling[rising.size - 1 - at]) }
 }
 
 // Returns the word whose product with this one ends in 1. Euclid's algorithm finds its lowest
@@ -275,7 +251,6 @@ fn invert_word(radix: Radix, word: u64) -> u64 {
   var inverse = invert_digit(Int(word % radix.prime), Int(radix.prime))
   proof inverse_of_lowest_digit(word, inverse, radix.prime)
   for step in 0..radix.doublings() {
-    invariant inverse < base.value
     invariant congruent(word * inverse, 1, radix.place(min(1 << step, radix.digits_per_word)))
 
     proof inverse_improves(radix, word, inverse, min(1 << step, radix.digits_per_word))

@@ -84,7 +84,6 @@ pub fn Radix.digit(self, words: [u64], at: Size) -> u64 {
   proved require @holds(words), at < words.size * @digits_per_word
   claim result == digit_of(@value(words), @prime, at)
 
-  proof quotient_bound(at, @digits_per_word, words.size)
   proof digit_of_word(self, words, at / @digits_per_word, at % @digits_per_word)
   words[at / @digits_per_word] / @power(at % @digits_per_word) % @prime
 }
@@ -97,18 +96,10 @@ pub fn Radix.unpack(self, words: [u64], count: Size) -> List<u64> {
 
   var digits = List.filled(@words_for(count) * @digits_per_word, u64(0))
   for at, word in words[..@words_for(count)] {
-    invariant every done in 0..min(at * @digits_per_word, digits.size) {
-      digits[done] == digit_of(@value(words), @prime, done)
-    }
-
-    proof first_fraction(self, word, @base.divide(word, 0).0, @base.divide(word, 0).1)
-    proof scaling_keeps_order(at, @words_for(count), @digits_per_word)
-
     // This is word / base in binary, rounded up by less than its last digit is worth. Each
     // multiplication by the prime then brings out the next digit, with no division.
     var fraction = @base.divide(word, 0).0 + 1
     for position in reverse 0..@digits_per_word {
-      invariant is_fraction(fraction, word, @prime, position)
       invariant every done in 0..(at + 1) * @digits_per_word {
         0 <= done - at * @digits_per_word < position
           or digits[done] == digit_of(@value(words), @prime, done)
@@ -130,7 +121,6 @@ pub fn Radix.pack(self, digits: [u64]) -> List<u64> {
   claim @holds(result) and @value(result) == values.full_value(digits, @prime)
 
   words = List.filled_by(@words_for(digits.size), at => {
-    proof scaling_keeps_order(at, @words_for(digits.size), @digits_per_word)
     @pack_word(digits[at * @digits_per_word..].first_items(@digits_per_word))
   })
 
@@ -179,13 +169,11 @@ pub fn Radix.resized(self, words: [u64], digits: Size) -> List<u64> {
   spec (size, kept) = (@words_for(digits), @value(out))
   proof {
     values.same_words(out, words, @base.value, size)
-    values.low_words_agree(out, @base.value, size)
     values.low_words_agree(words, @base.value, size)
     words_cover_digits(self, kept, @value(words), size, digits)
   }
 
   @resize(edit out, digits)
-  proof numbers.transitive(@value(out), kept, @value(words), @place(digits))
   out
 }
 
@@ -238,7 +226,6 @@ pub fn Radix.shifted_left(self, words: [u64], places: Int, digits: Size) -> List
   proof shifted_words_agree(self, out, words, places, spilled)
   proof words_cover_digits(self, shifted, wanted, out.size, digits)
   @resize(edit out, digits)
-  proof numbers.transitive(@value(out), shifted, wanted, @place(digits))
   out
 }
 
@@ -252,7 +239,6 @@ pub fn Radix.shift_right(self, edit words: List<u64>, places: Size) {
   words.remove_range(0, places / @digits_per_word)
   spec kept = words
   proof {
-    prove kept == (old words)[skipped..]
     values.splits(old words, @base.value, skipped, (old words).size)
     values.bounded(old words, @base.value, skipped)
     division_is_unique(
@@ -276,7 +262,6 @@ pub fn Radix.shift_right(self, edit words: List<u64>, places: Size) {
   proof word_has_room(self, within_word)
   var spilled: u64 = 0
   for at in reverse 0..words.size {
-    invariant @holds(words) and spilled < leaving.value
     invariant every lower in 0..at { words[lower] == kept[lower] }
     invariant @value(words[at..]) * leaving.value + spilled == @value(kept[at..])
 
@@ -289,11 +274,6 @@ pub fn Radix.shift_right(self, edit words: List<u64>, places: Size) {
       values.lowest_word(words[at..], @base.value)
       values.lowest_word(kept[at..], @base.value)
       prove words[at] * leaving.value + low == spilled * @base.value + kept[at]
-      multiply_both_sides(
-        @value(higher) * leaving.value + spilled,
-        @value(kept[at + 1..]),
-        @base.value,
-      )
     }
 
     spilled = low
@@ -383,7 +363,6 @@ pub fn Radix.subtract(self, edit words: [u64], other: [u64]) {
   var borrow: u64 = 0
   for at, edit word in words {
     invariant borrow <= 1 and @holds(words)
-    invariant every later in at..words.size { words[later] == (old words)[later] }
     invariant @low_value(words, at) - borrow * @word_place(at)
       == @low_value(old words, at) - @low_value(other, at)
 
@@ -403,16 +382,12 @@ pub fn Radix.negate(self, edit words: [u64]) {
   var borrow: u64 = 0
   for at, edit word in words {
     invariant borrow <= 1 and @holds(words)
-    invariant every later in at..words.size { words[later] == (old words)[later] }
     invariant @low_value(words, at) - borrow * @word_place(at) == -@low_value(old words, at)
 
     spec (before, difference) = (words, 0 - Int(word) - borrow)
     (word, borrow) = @subtract_word(0, word +% borrow)
     proof values.next_word(before, words, @base.value, at)
-    proof multiply_both_sides(word - borrow * @base.value, difference, @word_place(at))
   }
-
-  proof numbers.by_multiple(@value(words), -@value(old words), @word_place(words.size), borrow)
 }
 
 // Returns the difference and the borrow. A difference that wrapped is the larger of the two

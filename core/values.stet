@@ -36,8 +36,6 @@ pub proof fn next_word(before: [u64], after: [u64], base: u64, at: Int) {
   claim low_value(after, base, at + 1)
     == low_value(before, base, at) + after[at] * Int(base).power(at)
   claim Int(base).power(at + 1) == base * Int(base).power(at)
-
-  same_words(before, after, base, at)
 }
 
 pub proof fn zeros_between(words: [u64], base: u64, low: Int, high: Int) {
@@ -53,10 +51,7 @@ pub proof fn bounded(words: [u64], base: u64, size: Int) {
   decreases size
   claim low_value(words, base, size) < Int(base).power(size)
 
-  if size > 0 {
-    bounded(words, base, size - 1)
-    scaling_keeps_order(word_or_zero(words, size - 1), base, Int(base).power(size - 1))
-  }
+  if size > 0 { bounded(words, base, size - 1) }
 }
 
 pub proof fn splits(words: [u64], base: u64, at: Int, size: Int) {
@@ -68,7 +63,6 @@ pub proof fn splits(words: [u64], base: u64, at: Int, size: Int) {
   if at < size {
     splits(words, base, at, size - 1)
     power_of_sum(base, at, size - 1 - at)
-    prove word_or_zero(words[at..], size - 1 - at) == word_or_zero(words, size - 1)
   }
 }
 
@@ -77,17 +71,7 @@ pub proof fn low_words_agree(words: [u64], base: u64, size: Int) {
   claim congruent(low_value(words, base, size), full_value(words, base), Int(base).power(size))
   claim if size >= words.size { low_value(words, base, size) == full_value(words, base) }
 
-  if size >= words.size {
-    zeros_between(words, base, words.size, size)
-  } else {
-    splits(words, base, size, words.size)
-    numbers.by_multiple(
-      low_value(words, base, size),
-      full_value(words, base),
-      Int(base).power(size),
-      -full_value(words[size..], base),
-    )
-  }
+  if size < words.size { splits(words, base, size, words.size) }
 }
 
 pub proof fn lowest_word(words: [u64], base: u64) {

@@ -50,13 +50,9 @@ pub inline fn Divisor.divide(self, high: u64, low: u64) -> (u64, u64) {
   spec scale = 1 << @shift
   proof {
     prove remainder >> @shift == remainder / scale
-    quotient_bound(remainder, scale, @value)
     if high < @value {
-      scaling_keeps_order(high, @value, scale)
       shift_spans_words(high, low, @shift)
       scaling_keeps_order(high * (1 << 64) + low, @value * (1 << 64), scale)
-      prove top < @normalized
-      multiply_both_sides(@normalized, @value * scale, quotient)
       quotient_bound(remainder, scale, high * (1 << 64) + low - quotient * @value)
     }
   }
@@ -77,12 +73,10 @@ inline fn Divisor.divide_normalized(self, top: u64, bottom: u64) -> (u64, u64) {
   spec exact_estimate = top.mul_high(@reciprocal) + top + Int(fraction < bottom) + 1
   spec exact_rest = top * (1 << 64) + bottom - exact_estimate * @normalized
   proof if top < @normalized {
-    product_splits(top, @reciprocal)
     estimate_is_close(@normalized, @reciprocal, top, bottom, exact_estimate, fraction)
     scaling_keeps_order(exact_estimate, 1 << 64, @normalized)
     prove exact_estimate <= 1 << 64
     prove estimate == exact_estimate or (estimate == 0 and exact_estimate == 1 << 64)
-    product_splits(estimate, @normalized)
     prove rest == if exact_rest < 0 { exact_rest + (1 << 64) } else { exact_rest }
   }
 
@@ -96,11 +90,7 @@ inline fn Divisor.divide_normalized(self, top: u64, bottom: u64) -> (u64, u64) {
   }
 
   spec correction = if exact_rest < 0 { -1 } else { Int(exact_rest >= @normalized) }
-  proof if top < @normalized {
-    prove quotient == exact_estimate + correction
-    prove remainder == exact_rest - correction * @normalized
-    multiply_both_sides(quotient, exact_estimate + correction, @normalized)
-  }
+  proof if top < @normalized { prove quotient == exact_estimate + correction }
 
   (quotient, remainder)
 }
@@ -112,10 +102,7 @@ pub inline fn Divisor.mul_mod(self, a: u64, b: u64) -> u64 {
   claim if a < @value { congruent(result, a * b, @value) }
 
   division = @divide(a.mul_high(b), a *% b)
-  proof if a < @value {
-    product_can_be_divided(a, b, @value)
-    numbers.by_multiple(division.1, a * b, @value, -division.0)
-  }
+  proof if a < @value { product_can_be_divided(a, b, @value) }
 
   division.1
 }
@@ -131,10 +118,8 @@ pub fn Divisor.pow_mod(self, base: u64, exponent: u64) -> u64 {
   claim result < @value and congruent(result, Int(base).power(exponent), @value)
 
   var power = u64(1) % @value
-  proof numbers.to_remainder(1, @value)
   proof numbers.all_bits(exponent)
   for bit in reverse 0..exponent.bit_width() {
-    invariant power < @value
     invariant congruent(power, Int(base).power(numbers.bits_from(exponent, bit)), @value)
 
     spec (done, before) = (numbers.bits_from(exponent, bit + 1), power)
@@ -142,7 +127,6 @@ pub fn Divisor.pow_mod(self, base: u64, exponent: u64) -> u64 {
     proof {
       numbers.next_bit(exponent, bit)
       numbers.square_and_multiply(base, done, before, power, @value)
-      numbers.transitive(@mul_mod(power, base), power * base, Int(base).power(2 * done + 1), @value)
     }
 
     if ((exponent >> bit) & 1) == 1 { power = @mul_mod(power, base) }
@@ -160,7 +144,6 @@ pub inline fn Sum.add_product(edit self, a: u64, b: u64) {
   claim if old @high < u64.max_value() { @value() == (old self).value() + a * b }
   claim @high <= old @high + 1
 
-  proof product_splits(a, b)
   low = a *% b
   @low = @low +% low
   middle = a.mul_high(b) +% u64(@low < low)

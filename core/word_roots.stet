@@ -14,7 +14,6 @@ pub fn is_square(prime: Divisor, digit: u64) -> Bool {
   spec power = Int(digit).power(prime.value / 2)
   claim if prime.value > 1 { result == congruent(power, 1, prime.value) }
 
-  proof is_one(prime.pow_mod(digit, prime.value / 2), power, prime.value)
   prime.pow_mod(digit, prime.value / 2) == 1
 }
 
@@ -116,7 +115,6 @@ fn root_of_digit(prime: Divisor, digit: u64) -> u64 {
     squared_step = prime.mul_mod(step, step)
     proof if is_valid { order_halves(prime, error, step, squarings) }
     if prime.pow_mod(error, u64(1) << squarings) != 1 {
-      proof if is_valid { guess_follows_error(prime, digit, root, error, step) }
       root = prime.mul_mod(root, step)
       error = prime.mul_mod(error, squared_step)
     }

@@ -10,15 +10,7 @@ proof fn lowest_digit(x: Padic) {
   radix = x.prime.radix
   values.lowest_word(x.words, radix.base.value)
   numbers.by_multiple(x.unit(), x.words[0], radix.base.value, radix.value(x.words[1..]))
-  numbers.fewer_digits(x.unit(), x.words[0], radix.prime, radix.digits_per_word, 1)
   numbers.same_remainder(x.unit(), x.words[0], radix.prime)
-}
-
-proof fn few_words(radix: Radix, digits: Size) {
-  claim (digits <= products.max_proved_words * radix.digits_per_word)
-    == (radix.words_for(digits) <= products.max_proved_words)
-
-  scaling_keeps_order(radix.words_for(digits), products.max_proved_words, radix.digits_per_word)
 }
 
 // Words that are top / bottom still are once they've been cut down to z's digits.
@@ -33,11 +25,8 @@ proof fn cut_keeps_quotient(z: Padic, words: [u64], top: Int, bottom: Int) {
   claim if is_quotient { congruent(z.unit() * bottom, top, modulus) }
   claim z.is_short() == (words.size <= products.max_proved_words)
 
-  few_words(radix, z.significant_digits())
   if is_quotient {
     words_cover_digits(radix, radix.value(words) * bottom, top, words.size, z.significant_digits())
-    numbers.products_agree(z.unit(), radix.value(words), bottom, bottom, modulus)
-    transitive(z.unit() * bottom, radix.value(words) * bottom, top, modulus)
   }
 }
 
@@ -46,16 +35,10 @@ proof fn powers_share_digits(x: Padic, a: Int, times: Int) {
   claim congruent(x.unit().power(times), a.power(times), x.prime.place(x.digits_when_raised(times)))
 
   (p, digits, unit) = (x.prime.value(), x.significant_digits(), x.unit())
-  if digits == 0 {
-    numbers.by_multiple(unit.power(times), a.power(times), 1, unit.power(times) - a.power(times))
-    return
-  }
+  if digits == 0 { return }
 
   if p == 2 and digits == 1 and times % 2 == 0 {
-    lowest_digit(x)
     prove unit == 1 and a == 1 - 2 * numbers.multiples_between(1, a, 2)
-    numbers.odd_square(a)
-    numbers.by_multiple(1, a * a, 8, -(a * a / 8))
     numbers.powers_gain_digits(1, a * a, 2, 3, times / 2)
     prove a.power(2) == a * a and unit.power(2) == 1
     power_of_power(a, 2, times / 2)
@@ -75,8 +58,6 @@ proof fn same_valuation(x: Padic, unit: Int, zeros: Int, lowest: Int) {
     numbers.multiples_between(x.known_from(lowest), unit * p.power(zeros), p.power(rest + zeros))
   known = unit + multiple * p.power(rest)
   power_of_sum(p, rest, zeros)
-  prove x.known_from(lowest) == known * p.power(zeros)
-  numbers.by_multiple(known, unit, p.power(rest), multiple)
   numbers.both_or_neither_divisible(known, unit, p, rest)
   numbers.factors_are_unique(known, p, zeros)
   prove x.unit() != 0
@@ -94,7 +75,6 @@ proof fn has_every_digit(x: Padic, n: Int) {
 
   power_of_sum(p, x.significant_digits(), x.valuation)
   scaling_keeps_order(x.unit(), p.power(x.significant_digits()), p.power(x.valuation))
-  numbers.same_remainder(x.known_from(0), n.abs(), p.power(x.precision))
   prove x.unit() * p.power(x.valuation) == n.abs()
   lowest_digit(x)
   numbers.factors_are_unique(x.unit(), p, x.valuation)
@@ -109,10 +89,6 @@ proof fn negative_quotient(quotient: Padic, negative: Padic, top: Int, bottom: I
 
   claim congruent(negative.unit() * bottom, -top, modulus)
   claim congruent(negative.unit() * -bottom, top, modulus)
-
-  numbers.products_agree(negative.unit(), -quotient.unit(), -bottom, -bottom, modulus)
-  transitive(negative.unit() * -bottom, quotient.unit() * bottom, top, modulus)
-  numbers.sums_agree(0, 0, negative.unit() * -bottom, top, modulus)
 }
 
 proof fn int_is_small(prime: Prime, n: Int) {

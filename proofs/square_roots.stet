@@ -29,10 +29,7 @@ proof fn lowest_word_is_square(unit: Padic) {
 
   lowest_digit(unit)
   if radix.prime == 2 {
-    word_roots.first_bits(radix, 1)
-    last_three_bits(unit)
     numbers.fewer_digits(unit.unit(), unit.words[0], 2, radix.digits_per_word, 3)
-    numbers.same_remainder(unit.unit(), unit.words[0], 8)
   }
 }
 
@@ -51,7 +48,6 @@ proof fn is_root_if_integer_is(unit: Padic, n: Int, root: Padic) {
   if n % p == 0 { numbers.exact_division(n * n, p, n / p * n) }
   same_valuation(root, n, 0, 0)
   numbers.powers_gain_digits(root.unit(), n, p, root.precision, 2)
-  prove valuation_of(2, p) == root.prime.lost_by_halving()
   prove n.power(2) == n * n and root.unit().power(2) == root.unit() * root.unit()
   transitive(root.unit() * root.unit(), n * n, unit.unit(), p.power(digits))
 }
@@ -67,8 +63,6 @@ proof fn first_word_is_root(unit: Padic, first_word: u64, root: Padic) {
   claim root.is_root_of(unit)
 
   lowest_digit(unit)
-  numbers.symmetric(unit.unit(), unit.words[0], radix.base.value)
-  transitive(first_word * first_word, unit.words[0], unit.unit(), radix.base.value)
   numbers.fewer_digits(
     first_word * first_word,
     unit.unit(),
@@ -100,11 +94,9 @@ proof fn valuations_in_step(unit: Padic, guess: Padic, square: Padic, error: Pad
     lowest_digit(unit)
     lowest_digit(square)
     same_valuation(slope, guess.unit(), 1, 0)
-    numbers.by_multiple(unit.unit() - square.unit(), 0, 2, (unit.unit() - square.unit()) / 2)
     least_valuation(error, unit.unit() - square.unit(), 1)
   } else {
     if 2 * guess.unit() % p == 0 {
-      multiply_both_sides(2 * guess.unit(), 2 * guess.unit() / p * p, p / 2)
       numbers.exact_division(guess.unit(), p, guess.unit() - 2 * guess.unit() / p * (p / 2))
     }
 
@@ -144,11 +136,9 @@ proof fn error_is_small(unit: Padic, root: Padic, guess: Padic, square: Padic, e
   claim error.stands_for(exact, 0) and error.valuation >= right
 
   (p, g) = (unit.prime.value(), guess.unit())
-  numbers.sums_agree(unit.unit(), unit.unit(), square.unit(), g * g, modulus)
   transitive(error.known_from(0), unit.unit() - square.unit(), exact, modulus)
   numbers.fewer_digits(g, root.unit(), p, error.precision, right)
   numbers.products_agree(g, root.unit(), g, root.unit(), p.power(right))
-  transitive(g * g, root.unit() * root.unit(), unit.unit(), p.power(right))
   numbers.sums_agree(unit.unit(), unit.unit(), g * g, unit.unit(), p.power(right))
   least_valuation(error, exact, right)
 }

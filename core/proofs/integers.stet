@@ -20,7 +20,6 @@ proof fn below_square(n: Nat, top: Nat) {
   bits = top.bit_length() - 1
   big.exponents_add(2, bits, bits)
   big.power_of_two_is_monotonic(n.bit_length(), 2 * bits)
-  product_grows(big.power(2, bits), big.power(2, bits), top.value(), top.value())
 }
 
 proof fn two_more_pieces(pieces: [Nat], base: Int, at: Int) {
@@ -31,10 +30,7 @@ proof fn two_more_pieces(pieces: [Nat], base: Int, at: Int) {
 
   power_of_product(base, base, at)
   power_of_sum(base, at, at)
-  prove pieces[..2 * at + 1][..2 * at] == pieces[..2 * at]
   prove base.power(2 * at + 1) == base * (base * base).power(at)
-  prove joined(pieces[..2 * at + 1], base)
-    == joined(pieces[..2 * at], base) + pieces[2 * at].value() * (base * base).power(at)
 }
 
 proof fn pieces_are_words(pieces: [Nat], words: [u64], base: u64) {

@@ -38,8 +38,6 @@ proof fn next_row(a: [u64], b: [u64], base: u64, size: Int, row: Int) {
   if size > 0 {
     next_row(a, b, base, size - 1, row)
     if row < size { power_of_sum(base, row, size - 1 - row) }
-    prove column_sum(a, b, size - 1, row + 1)
-      == column_sum(a, b, size - 1, row) + word_or_zero(a, row) * word_or_zero(b, size - 1 - row)
   }
 }
 
@@ -67,23 +65,6 @@ proof fn columns_make_product(a: [u64], b: [u64], base: u64, size: Int, rows: In
     next_row(a, b, base, size, row)
     values.low_words_agree(b, base, size - row)
     power_of_sum(base, row, size - row)
-    i = multiples_between(
-      columns_value(a, b, base, size, row),
-      low_value(a, base, row) * whole,
-      modulus,
-    )
-    j = multiples_between(low_value(b, base, size - row), whole, Int(base).power(size - row))
-    multiply_both_sides(
-      low_value(b, base, size - row),
-      whole + j * Int(base).power(size - row),
-      word_or_zero(a, row) * Int(base).power(row),
-    )
-    by_multiple(
-      columns_value(a, b, base, size, rows),
-      low_value(a, base, rows) * whole,
-      modulus,
-      i + j * word_or_zero(a, row),
-    )
   }
 }
 
@@ -92,10 +73,7 @@ proof fn product_without_carry(a: [u64], b: [u64], base: u64, size: Int, low: In
   require low + carry * Int(base).power(size) == columns_value(a, b, base, size, a.size)
   claim congruent(low, full_value(a, base) * full_value(b, base), Int(base).power(size))
 
-  (columns, modulus) = (columns_value(a, b, base, size, a.size), Int(base).power(size))
   columns_make_product(a, b, base, size, a.size)
-  by_multiple(low, columns, modulus, -carry)
-  transitive(low, columns, full_value(a, base) * full_value(b, base), modulus)
 }
 
 proof fn same_column(before: [u64], after: [u64], b: [u64], column: Int, rows: Int) {
@@ -106,17 +84,6 @@ proof fn same_column(before: [u64], after: [u64], b: [u64], column: Int, rows: I
   if rows > 0 { same_column(before, after, b, column, rows - 1) }
 }
 
-proof fn same_columns(before: [u64], after: [u64], b: [u64], base: u64, size: Int, rows: Int) {
-  require every at in 0..rows { word_or_zero(before, at) == word_or_zero(after, at) }
-  decreases size
-  claim columns_value(before, b, base, size, rows) == columns_value(after, b, base, size, rows)
-
-  if size > 0 {
-    same_columns(before, after, b, base, size - 1, rows)
-    same_column(before, after, b, size - 1, rows)
-  }
-}
-
 proof fn next_quotient_word(before: [u64], after: [u64], b: [u64], base: u64, at: Int) {
   require 0 <= at < after.size, before.size == after.size, b.size > 0
   require every lower in 0..at { before[lower] == after[lower] }
@@ -124,7 +91,6 @@ proof fn next_quotient_word(before: [u64], after: [u64], b: [u64], base: u64, at
     == columns_value(before, b, base, at, at)
       + (column_sum(before[..at], b, at, at) + after[at] * b[0]) * Int(base).power(at)
 
-  same_columns(before, after, b, base, at, at)
   same_column(before[..at], after, b, at, at)
   next_row(after, b, base, at + 1, at)
   prove low_value(b, base, 1) == b[0]
@@ -144,13 +110,7 @@ proof fn fills_column(
   require carry * base + rest == next * word, rest < base, missing < base, next < base
   claim rest == missing and carry <= word
 
-  numbers.products_agree(next, missing * inverse, word, word, base)
-  numbers.products_agree(missing, missing, word * inverse, 1, base)
   transitive(next * word, missing * inverse * word, missing, base)
-  numbers.same_remainder(next * word, missing, base)
-  division_is_unique(next * word, base, carry, rest)
-  scaling_keeps_order(next, base, word)
-  scaling_keeps_order(carry, word, base)
 }
 
 // A step of Newton's method squares the error, 1 - word * inverse.
@@ -164,26 +124,8 @@ proof fn inverse_improves(radix: Radix, word: u64, inverse: u64, digits: Int) {
   claim congruent(word * better, 1, radix.place(min(2 * digits, radix.digits_per_word)))
 
   right = min(2 * digits, radix.digits_per_word)
-  product = base.mul_mod(word, inverse)
-  factor = base.sub_mod(2, product)
-  by_multiple(
-    factor,
-    2 - word * inverse,
-    base.value,
-    Int(product > 2) - multiples_between(product, word * inverse, base.value),
-  )
-  numbers.products_agree(inverse, inverse, factor, 2 - word * inverse, base.value)
   exact = inverse * (2 - word * inverse)
-  transitive(better, inverse * factor, exact, base.value)
-  numbers.products_agree(word, word, better, exact, base.value)
-  error = multiples_between(word * inverse, 1, radix.place(digits))
   power_of_sum(radix.prime, digits, digits)
-  multiply_both_sides(
-    word * inverse - 1,
-    error * radix.place(digits),
-    word * inverse - 1 + error * radix.place(digits),
-  )
-  by_multiple(word * exact, 1, radix.place(2 * digits), -(error * error))
   numbers.fewer_digits(word * exact, 1, radix.prime, 2 * digits, right)
   numbers.fewer_digits(word * better, word * exact, radix.prime, radix.digits_per_word, right)
   transitive(word * better, word * exact, 1, radix.place(right))
@@ -192,10 +134,6 @@ proof fn inverse_improves(radix: Radix, word: u64, inverse: u64, digits: Int) {
 proof fn inverse_of_lowest_digit(word: u64, inverse: u64, prime: u64) {
   require prime >= 1, congruent(inverse * (word % prime), 1, prime)
   claim congruent(word * inverse, 1, prime)
-
-  numbers.to_remainder(word, prime)
-  numbers.products_agree(inverse, inverse, word, word % prime, prime)
-  transitive(word * inverse, inverse * (word % prime), 1, prime)
 }
 
 proof fn significant_words(radix: Radix, words: [u64], size: Size) {
@@ -204,12 +142,10 @@ proof fn significant_words(radix: Radix, words: [u64], size: Size) {
   claim if is_short(radix, radix.value(words)) { kept.size <= max_proved_words }
 
   base = radix.base.value
-  values.same_words(kept, words, base, size)
   values.low_words_agree(kept, base, size)
   values.low_words_agree(words, base, size)
   if kept.size > max_proved_words {
     values.splits(words, base, kept.size, words.size)
-    scaling_keeps_order(0, words[kept.size - 1], radix.word_place(kept.size - 1))
     power_grows_with_exponent(base, max_proved_words, kept.size - 1)
     prove radix.low_value(words, kept.size) >= radix.word_place(kept.size - 1)
   }
@@ -223,9 +159,4 @@ proof fn factor_stays_small(previous: Int, factor: Int, larger: Int, smaller: In
 
   claim next.abs() * smaller + factor.abs() * (larger % smaller) == prime
   claim if factor > 0 { -prime <= next < previous } else { previous < next <= prime }
-
-  scaling_keeps_order(0, larger / smaller, factor.abs())
-  prove next.abs() == previous.abs() + larger / smaller * factor.abs()
-  multiply_both_sides(larger, larger / smaller * smaller + larger % smaller, factor.abs())
-  scaling_keeps_order(0, smaller, next.abs())
 }

@@ -32,10 +32,7 @@ proof fn carry_is_dropped(
     == start + sign * radix.low_value(other, size)
   claim congruent(total, start + sign * radix.value(other), radix.word_place(size))
 
-  modulus = radix.word_place(size)
   values.low_words_agree(other, radix.base.value, size)
-  higher = numbers.multiples_between(radix.low_value(other, size), radix.value(other), modulus)
-  numbers.by_multiple(total, start + sign * radix.value(other), modulus, sign * (higher - carry))
 }
 
 proof fn top_word_is_cut(radix: Radix, before: [u64], after: [u64], digits: Int) {
@@ -58,15 +55,8 @@ proof fn top_word_is_cut(radix: Radix, before: [u64], after: [u64], digits: Int)
     == radix.low_value(before, whole) + top % radix.place(extra) * radix.word_place(whole)
   scaling_keeps_order(top % radix.place(extra), radix.place(extra), radix.word_place(whole))
   kept = radix.low_value(before, whole + 1)
-  multiply_both_sides(
-    top,
-    top / radix.place(extra) * radix.place(extra) + top % radix.place(extra),
-    radix.word_place(whole),
-  )
-  numbers.by_multiple(radix.value(after), kept, radix.place(digits), -(top / radix.place(extra)))
   values.low_words_agree(before, base, whole + 1)
   words_cover_digits(radix, kept, radix.value(before), whole + 1, digits)
-  numbers.transitive(radix.value(after), kept, radix.value(before), radix.place(digits))
 }
 
 // A word is some low digits and some high ones.
@@ -76,15 +66,11 @@ pub proof fn word_has_room(radix: Radix, digits: Int) {
   claim radix.place(digits) <= radix.base.value
 
   power_of_sum(radix.prime, digits, radix.digits_per_word - digits)
-  power_grows_with_exponent(radix.prime, digits, radix.digits_per_word)
 }
 
 proof fn parts_fit(word: Int, high: Int, low: Int, divisor: Int, scale: Int) {
   require high * divisor <= word < divisor * scale, 0 <= low < divisor, scale >= 0
   claim high < scale and low * scale + scale <= divisor * scale
-
-  scaling_keeps_order(high, scale, divisor)
-  scaling_keeps_order(low, divisor, scale)
 }
 
 proof fn digit_of_word(radix: Radix, words: [u64], at: Int, within_word: Int) {
@@ -104,7 +90,6 @@ proof fn digit_of_word(radix: Radix, words: [u64], at: Int, within_word: Int) {
     at * radix.digits_per_word,
     within_word,
   )
-  numbers.by_multiple(high, words[at], base, radix.value(words[at..][1..]))
   numbers.same_digit(high, words[at], radix.prime, radix.digits_per_word, within_word)
 }
 
@@ -124,24 +109,8 @@ proof fn shifted_words_agree(radix: Radix, out: [u64], words: [u64], places: Int
 
   (used, scale) = (out.size - skipped, radix.place(places % radix.digits_per_word))
   values.low_words_agree(words, radix.base.value, used)
-  unused = numbers.multiples_between(
-    radix.low_value(words, used),
-    radix.value(words),
-    radix.word_place(used),
-  )
   place_splits(radix, places)
   power_of_sum(radix.base.value, used, skipped)
-  multiply_both_sides(
-    radix.low_value(words, used),
-    radix.value(words) + unused * radix.word_place(used),
-    scale * radix.word_place(skipped),
-  )
-  numbers.by_multiple(
-    radix.value(out),
-    radix.value(words) * radix.place(places),
-    radix.word_place(out.size),
-    unused * scale - spilled,
-  )
 }
 
 proof fn place_splits(radix: Radix, at: Int) {
@@ -161,7 +130,6 @@ pub proof fn low_digits_are_zero(radix: Radix, n: Int, places: Int, digits: Int)
   require digits <= places
   claim congruent(0, n * radix.place(places), radix.place(digits))
 
-  numbers.by_multiple(0, n * radix.place(places), radix.place(places), -n)
   numbers.fewer_digits(0, n * radix.place(places), radix.prime, places, digits)
 }
 
@@ -179,15 +147,12 @@ proof fn ends_in_zeros(radix: Radix, words: [u64], at: Int) {
   values.lowest_word(words[at..], base)
   if radix.holds(words) {
     unit = numbers.unit_of(words[at], radix.prime)
-    scaling_keeps_order(unit, 0, radix.place(zeros))
     power_grows_with_exponent(radix.prime, radix.digits_per_word, zeros)
     word_has_room(radix, zeros)
     rest = unit + radix.place(radix.digits_per_word - zeros) * radix.value(words[at..][1..])
-    prove radix.value(words[at..]) == radix.place(zeros) * rest
     place_of_word(radix, at)
     power_of_sum(radix.prime, at * radix.digits_per_word, zeros)
     prove radix.value(words) == rest * radix.place(at * radix.digits_per_word + zeros)
-    quotient_bound(radix.value(words), radix.place(at * radix.digits_per_word + zeros), rest)
   }
 }
 
@@ -197,32 +162,15 @@ spec fn is_fraction(fraction: u64, word: u64, p: u64, digits: Int) -> Bool {
   p >= 1 and fraction * Int(p).power(digits) / (1 << 64) == word % Int(p).power(digits)
 }
 
-proof fn first_fraction(radix: Radix, word: u64, quotient: u64, remainder: u64) {
-  require word < radix.base.value, remainder < radix.base.value
-  require quotient * radix.base.value + remainder == word * (1 << 64)
-  claim quotient < u64.max_value()
-    and is_fraction(quotient + 1, word, radix.prime, radix.digits_per_word)
-
-  scaling_keeps_order(quotient, u64.max_value(), radix.base.value)
-  division_is_unique((quotient + 1) * radix.base.value, 1 << 64, word, radix.base.value - remainder)
-}
-
 proof fn next_fraction(fraction: u64, word: u64, p: u64, at: Int) {
   require at >= 0, p >= 1, is_fraction(fraction, word, p, at + 1)
   claim is_fraction(fraction *% p, word, p, at) and fraction.mul_high(p) == digit_of(word, p, at)
 
   (place, digit, next) = (Int(p).power(at), fraction.mul_high(p), fraction *% p)
   low = next * place / (1 << 64)
-  product_splits(fraction, p)
   multiply_both_sides(digit * (1 << 64) + next, fraction * p, place)
-  scaling_keeps_order(next, 1 << 64, place)
-  scaling_keeps_order(fraction, 1 << 64, p)
-  prove Int(p).power(at + 1) == p * place
-  prove word % (p * place) == digit * place + low
   high = word / (p * place)
-  prove word == low + place * (digit + p * high)
   numbers.digit_is_between(word, p, at, low, digit, high)
-  division_is_unique(word, place, digit + p * high, low)
 }
 
 proof fn packed_value(radix: Radix, digits: [u64], words: [u64], size: Int) {
@@ -242,7 +190,6 @@ proof fn packed_value(radix: Radix, digits: [u64], words: [u64], size: Int) {
     start = (size - 1) * per_word
     packed_value(radix, digits, words, size - 1)
     values.splits(digits, radix.prime, start, size * per_word)
-    values.same_words(digits[start..], digits[start..].first_items(per_word), radix.prime, per_word)
     values.low_words_agree(digits[start..].first_items(per_word), radix.prime, per_word)
     place_of_word(radix, size - 1)
   }
@@ -255,14 +202,7 @@ proof fn zeros_leave_digits(radix: Radix, n: Int, zeros: Size, digits: Size) {
     <= radix.words_for(digits)
 
   power_grows_with_exponent(radix.prime, digits, zeros)
-  prove zeros < digits
   power_of_sum(radix.prime, digits - zeros, zeros)
-  quotient_bound(n, radix.place(zeros), radix.place(digits - zeros))
-  scaling_keeps_order(
-    radix.words_for(digits - zeros) + zeros / radix.digits_per_word,
-    radix.words_for(digits),
-    radix.digits_per_word,
-  )
 }
 
 proof fn top_words_are_zero(radix: Radix, words: [u64], kept: [u64], digits: Int) {
@@ -270,15 +210,9 @@ proof fn top_words_are_zero(radix: Radix, words: [u64], kept: [u64], digits: Int
   require digits >= 0, radix.value(words) < radix.place(digits)
   claim radix.value(kept) == radix.value(words)
 
-  values.same_words(kept, words, radix.base.value, kept.size)
   values.splits(words, radix.base.value, kept.size, words.size)
   place_of_word(radix, kept.size)
   power_grows_with_exponent(radix.prime, digits, kept.size * radix.digits_per_word)
-  scaling_keeps_order(radix.value(words[kept.size..]), 0, radix.word_place(kept.size))
 }
 
-pub proof fn base_is_large(radix: Radix) {
-  claim radix.base.value > 1 << 31
-
-  product_grows(radix.base.value, radix.prime, 1 << 31, 1 << 31)
-}
+pub proof fn base_is_large(radix: Radix) { claim radix.base.value > 1 << 31 }

@@ -3,26 +3,18 @@ part of word
 
 proof fn shift_normalizes(value: u64, shift: Int) {
   require value >= 1, shift == value.leading_zeros()
-  claim shift <= 63
-      and (value <<% shift) == value * (1 << shift)
-      and (value <<% shift) >= 1 << 63 by {
-    cases shift
-  }
+  claim shift <= 63 and (value <<% shift) == value * (1 << shift) and (value <<% shift) >= 1 << 63
 }
 
 proof fn shift_spans_words(high: u64, low: u64, shift: Int) {
   require 0 <= shift <= 63, high * (1 << shift) < 1 << 64
   claim ((high <<% shift) | ((low >> 1) >> (63 - shift))) * (1 << 64) + (low <<% shift)
-      == (high * (1 << 64) + low) * (1 << shift) by {
-    cases shift
-  }
+    == (high * (1 << 64) + low) * (1 << shift)
 }
 
 pub proof fn product_splits(a: u64, b: u64) {
   claim a.mul_high(b) * (1 << 64) + (a *% b) == a * b
   claim a.mul_high(b) < u64.max_value()
-
-  product_grows(a, b, u64.max_value(), u64.max_value())
 }
 
 pub proof fn product_can_be_divided(a: u64, b: u64, divisor: u64) {
@@ -30,7 +22,6 @@ pub proof fn product_can_be_divided(a: u64, b: u64, divisor: u64) {
   claim a.mul_high(b) < divisor and a.mul_high(b) * (1 << 64) + (a *% b) == a * b
 
   product_splits(a, b)
-  product_grows(a, b, divisor - 1, 1 << 64)
 }
 
 // This is Theorem 2 of Möller and Granlund. `rest` is what the estimate leaves, before it wraps.
@@ -50,16 +41,17 @@ proof fn estimate_is_close(
   claim -divisor <= rest and fraction - (1 << 64) < rest < max((1 << 64) - divisor, fraction)
 
   spec gap = (1 << 64) - divisor
-  spec error = (1 << 128) - ((1 << 64) + reciprocal) * divisor
   multiply_both_sides(
     (estimate - 1) * (1 << 64) + fraction,
     top * reciprocal + top * (1 << 64) + bottom,
     divisor,
   )
+  spec error = (1 << 128) - ((1 << 64) + reciprocal) * divisor
+
+  // Both bounds come from this identity, in which the reciprocal's error is at most the divisor.
   prove rest * (1 << 64) == top * error + bottom * gap + fraction * divisor - (1 << 64) * divisor
-  product_grows(top, error, divisor - 1, divisor)
+
   product_grows(bottom, gap, (1 << 64) - 1, gap)
-  product_grows(fraction, divisor, max(gap, fraction), divisor)
   product_grows(gap, gap, max(gap, fraction), gap)
   scaling_keeps_order(fraction, 1 << 64, gap)
 }

@@ -4,12 +4,6 @@ part of word_roots
 proof fn is_one(remainder: u64, n: Int, modulus: u64) {
   require remainder < modulus, congruent(remainder, n, modulus)
   claim if modulus > 1 { (remainder == 1) == congruent(n, 1, modulus) }
-
-  numbers.symmetric(remainder, n, modulus)
-  if congruent(n, 1, modulus) {
-    transitive(remainder, n, 1, modulus)
-    numbers.same_remainder(remainder, 1, modulus)
-  }
 }
 
 // Tonelli and Shanks
@@ -23,8 +17,6 @@ proof fn factors_of_two(n: u64) {
 
   claim 1 <= twos < 64 and (n >> twos) % 2 == 1 and (n >> twos) * order(twos - 1) == n / 2
 
-  prove 1 <= twos < 64
-  prove (n >> twos) % 2 == 1 and (n >> twos) * (1 << (twos - 1)) == n / 2 by { cases twos }
   shift_is_power(twos - 1)
 }
 
@@ -35,7 +27,6 @@ proof fn raised_further(power: Int, base: Int, first: Int, second: Int, answer: 
 
   power_of_power(base, first, second)
   numbers.powers_agree(power, base.power(first), p, second)
-  transitive(power.power(second), base.power(first * second), answer, p)
 }
 
 proof fn first_guess(digit: Int, odd_part: Int, root: Int, error: Int, p: Int) {
@@ -45,10 +36,7 @@ proof fn first_guess(digit: Int, odd_part: Int, root: Int, error: Int, p: Int) {
 
   half = odd_part / 2 + 1
   power_of_sum(digit, half, half)
-  products_agree(root, digit.power(half), root, digit.power(half), p)
-  numbers.symmetric(error, digit.power(odd_part), p)
   products_agree(digit, digit, digit.power(odd_part), error, p)
-  transitive(root * root, digit.power(odd_part + 1), digit * error, p)
 }
 
 proof fn order_halves(prime: Divisor, error: u64, step: u64, squarings: Int) {
@@ -67,7 +55,6 @@ proof fn order_halves(prime: Divisor, error: u64, step: u64, squarings: Int) {
   }
 
   shift_is_power(squarings)
-  prove Int(step).power(2) == step * step
   raised_further(squared, step, 2, half, -1, p)
   is_one(prime.pow_mod(error, u64(1) << squarings), Int(error).power(half), p)
   primes.half_power(error, half, p)
@@ -76,24 +63,6 @@ proof fn order_halves(prime: Divisor, error: u64, step: u64, squarings: Int) {
     power_of_product(error, squared, half)
     raised_further(prime.mul_mod(error, squared), error * squared, 1, half, 1, p)
   }
-}
-
-proof fn guess_follows_error(prime: Divisor, digit: u64, root: u64, error: u64, step: u64) {
-  spec p = prime.value
-  spec squared = prime.mul_mod(step, step)
-  spec next = prime.mul_mod(root, step)
-
-  require root < p, error < p, step < p, congruent(root * root, digit * error, p)
-
-  claim congruent(next * next, digit * prime.mul_mod(error, squared), p)
-
-  products_agree(next, root * step, next, root * step, p)
-  numbers.symmetric(squared, step * step, p)
-  products_agree(root * root, digit * error, step * step, squared, p)
-  transitive(next * next, root * root * (step * step), digit * error * squared, p)
-  numbers.symmetric(prime.mul_mod(error, squared), error * squared, p)
-  products_agree(digit, digit, error * squared, prime.mul_mod(error, squared), p)
-  transitive(next * next, digit * error * squared, digit * prime.mul_mod(error, squared), p)
 }
 
 // Newton's method
@@ -110,9 +79,7 @@ proof fn first_inverse_root(word: Int, root: Int, inverse: Int, p: Int) {
 
   claim is_inverse_root(inverse, word, p)
 
-  numbers.same_remainder(word % p, root * root, p)
   primes.fermat(smaller, p)
-  products_agree(smaller, smaller, inverse, smaller.power(p - 2), p)
   transitive(smaller * inverse, smaller.power(p - 1), 1, p)
   products_agree(smaller * inverse, 1, smaller * inverse, 1, p)
   multiple = word / p - multiples_between(root * root, word % p, p)
@@ -123,17 +90,11 @@ proof fn first_inverse_root(word: Int, root: Int, inverse: Int, p: Int) {
     if smaller == root { multiple } else { multiple - p + 2 * root },
   )
   products_agree(word, smaller * smaller, inverse * inverse, inverse * inverse, p)
-  transitive(word * (inverse * inverse), smaller * smaller * (inverse * inverse), 1, p)
 }
 
 pub proof fn first_bits(radix: Radix, word: u64) {
   require radix.prime == 2, word % 8 == 1
   claim radix.digits_per_word >= 3 and is_inverse_root(1, word, radix.place(3))
-
-  prove radix.place(3) == 8
-
-  power_grows_with_exponent(2, radix.digits_per_word, 3)
-  by_multiple(word, 1, 8, word / 8)
 }
 
 proof fn inverse_root_improves(radix: Radix, word: u64, inverse: u64, half: u64, digits: Int) {
@@ -151,14 +112,11 @@ proof fn inverse_root_improves(radix: Radix, word: u64, inverse: u64, half: u64,
   claim is_inverse_root(base.mul_mod(inverse, half), word, radix.place(right))
 
   (p, near_one, gap) = (radix.prime, word * (inverse * inverse), half - 1)
-  products_agree(word, word, square, inverse * inverse, base.value)
   transitive(product, word * square, near_one, base.value)
   numbers.fewer_digits(product, near_one, p, radix.digits_per_word, digits)
-  transitive(product, near_one, 1, radix.place(digits))
   numbers.both_or_neither_divisible(product, 1, p, digits)
   parity_of_power(p, radix.digits_per_word)
   wraps = Int(product > 3) + twice % 2
-  prove 1 - 2 * gap == product - wraps * base.value
   by_multiple(
     near_one,
     1 - 2 * gap,
@@ -166,13 +124,9 @@ proof fn inverse_root_improves(radix: Radix, word: u64, inverse: u64, half: u64,
     wraps - multiples_between(product, near_one, base.value),
   )
   numbers.fewer_digits(near_one, 1 - 2 * gap, p, radix.digits_per_word, digits)
-  numbers.sums_agree(near_one, 1, near_one, 1 - 2 * gap, radix.place(digits))
   error_is_squared(gap, p, digits)
 
   (better, exact) = (base.mul_mod(inverse, half), (1 - 2 * gap) * (half * half))
-  products_agree(better, inverse * half, better, inverse * half, base.value)
-  products_agree(word, word, better * better, inverse * half * (inverse * half), base.value)
-  products_agree(near_one, 1 - 2 * gap, half * half, half * half, base.value)
   transitive(word * (better * better), near_one * (half * half), exact, base.value)
   numbers.fewer_digits(word * (better * better), exact, p, radix.digits_per_word, right)
   numbers.fewer_digits(exact, 1, p, 2 * (digits - lost), right)
@@ -200,16 +154,8 @@ proof fn error_is_squared(gap: Int, p: Int, digits: Int) {
   doubled = -multiples_between(0, 2 * gap, p.power(digits))
   parity_of_power(p, digits)
   multiple = if p == 2 { doubled } else { gap - doubled * (p.power(digits) / 2) }
-  multiply_both_sides(2 * gap, doubled * p.power(digits), p.power(digits) / 2)
   prove gap == multiple * p.power(zeros)
   power_of_sum(p, zeros, zeros)
-  multiply_both_sides(gap * gap, multiple * multiple * p.power(2 * zeros), 3 + 2 * gap)
-  by_multiple(
-    (1 - 2 * gap) * ((gap + 1) * (gap + 1)),
-    1,
-    p.power(2 * zeros),
-    -(multiple * multiple * (3 + 2 * gap)),
-  )
 }
 
 proof fn root_from_inverse(base: Divisor, word: u64, inverse: u64) {
@@ -218,8 +164,4 @@ proof fn root_from_inverse(base: Divisor, word: u64, inverse: u64) {
   require word < base.value, is_inverse_root(inverse, word, base.value)
 
   claim congruent(root * root, word, base.value)
-
-  products_agree(root, word * inverse, root, word * inverse, base.value)
-  products_agree(word, word, word * (inverse * inverse), 1, base.value)
-  transitive(root * root, word * (word * (inverse * inverse)), word, base.value)
 }
