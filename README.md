@@ -29,7 +29,7 @@ fn main() {
 demo/main.stet is a longer tour. Build it with `stet build demo/main.stet -o tmp/demo`.
 
 ## Values
-The digit at position n is worth p^n. A value knows every digit below its `precision`, so precision 8 means "known modulo p^8". Its `valuation` is the position of its lowest digit that isn't zero, and its *significant* digits run from there up to the precision. The prime can be any that fits in an Int. Mixing two primes in one operation is a bug in the caller, and panics.
+The digit at position n is worth p^n. A value knows every digit below its `precision`, so precision 8 means "known modulo p^8". Its `valuation` is the position of its lowest digit that isn't zero, and its *significant* digits run from there up to the precision. The prime can be any that fits in an Int. Mixing two primes in one operation is a bug in the caller, and panics. Asking for more than 2^48 digits, or for a result over 2^60 places from the point, fails with `out_of_range`.
 
 | Call | What it does |
 |-|-|
@@ -60,17 +60,37 @@ A word holds as many digits as fit in 63 bits, which is 22 in base 7. Long value
 The last row takes 1 GB of memory. To measure your own machine, build with `stet build bench/main.stet -o tmp/bench`, and run `tmp/bench 20 1000 1000000`.
 
 ## What's proved
-These hold for every call that returns. That no call panics, including the calls of `digit` that the claims use, is only tested.
-- `digit` returns a digit exactly for the positions below the precision.
-- A sum, difference, negation, product or quotient has the precision that the table above gives, and so do `from_integer` and `truncate`.
-- `div` fails with `zero_divisor` exactly when the divisor's known digits are all zero. Other divisions, and all multiplications, succeed if both sides' significant digits lie within 2^58 places of the point.
-- A value whose known digits are all zero is never declared not to be a square.
+These hold for every call that returns. laws.stet states the main rules, in terms that meaning.stet defines.
+
+A *short* value has at most 159 words of significant digits. That's 10,017 digits in base 2, 3,498 in base 7, and 159 in the largest bases. Longer ones are multiplied by transforms in floating point, and the proofs of digits stop there.
+
+**No digit is reported unless the inputs determine it.** Whatever the inputs' unknown digits are, the exact answer has every digit of the result, as `digit` reads them.
+- At any length, that's proved of `add`, `sub`, `neg`, `truncate`, `from_int`, `from_integer` and `from_fraction`.
+- For a short result, it's proved of `mul`, `div`, `pow` and `from_big_fraction`.
+- For a short input, it's proved of `sqrt`: every square root has the digits of the result, or of its negative.
+
+**Precision.** At any length, each of those calls returns as many digits as the table above says, or as were asked for. `sqrt` keeps the number of significant digits, less one in base 2. `digit` returns a digit exactly for the positions below the precision.
+
+**Divisors.** `div` fails with `zero_divisor` exactly when the divisor's known digits are all zero, and so does a negative power. Other divisions, and all multiplications, succeed if both sides' significant digits lie within 2^58 places of the point.
+
+**Square roots.** At any length, `not_a_square` is never the verdict if some square has the known digits. `too_few_digits` is the verdict exactly when those are all zero, or in base 2 are just ...1 or ...01 at an even valuation. In every other case `sqrt` returns a value, and if the input is short, that value's square has all of the input's digits.
+
+**Fractions.** At any length, a fraction that `to_fraction` returns has every known digit and is within the limit. So is one from `to_big_fraction`, whose digits are proved if the value is short or the denominator fits in 159 words.
+
+**Guards.** No index, sum, shift or division in core/ can panic. It has a few explicit panics, such as for a transform of over 2^36 words.
+
+The proofs about `not_a_square` and a square root's digits assume that the base is a prime. That `Prime` accepts exactly the primes is only tested. All the proofs assume the claims of Stet's own `big` and standard library.
 
 ## What's only tested
-The digits themselves are tested, not proved, as are the rest of `sqrt`'s verdicts and everything about powers, lifting, fractions and text.
-- Arithmetic and powers are compared with exact fractions. The tests fill in the inputs' unknown digits in several ways, and expect the answers to share every digit of the result, and to differ in the very next one.
-- Square roots and fractions are compared with a search, for every short value in a few small bases.
-- Lifting is tried on polynomials whose roots are known, including close and repeated ones.
-- Multiplication and division of words are compared with big integers on each side of every change of method, and test/million_digits.stet checks a million digits.
+- **The digits of long results.** Products and quotients are compared with big integers on each side of every change of method, and products of drawn sizes with long multiplication. test/million_digits.stet checks a million digits. test/optimized.sh runs that and the tests again on optimized code, which uses the processor's vector instructions.
+- **That no more digits are determined than are returned.** The tests fill in the inputs' unknown digits in several ways, and expect the exact answers to differ in the very next digit.
+- **All of lifting.** It's tried on drawn polynomials whose roots are fractions, irrational, close, repeated or in an extension. With p-adic coefficients, the verdict and the digits have to be those that several ways of filling them in share.
+- **Which square root is returned,** and that a small fraction is found whenever there is one, in its lowest terms. Both are compared with a search in a few small bases.
+- **Writing and reading text,** and `agrees_with`.
+- **That nothing outside core/ panics,** including at the last positions, and that every call ends.
 
-Each time a value is made, it's checked that its lowest significant digit isn't zero, and that it has words enough for its digits.
+## What's checked at run time
+The proofs rely on these checks, each of which panics if it fails.
+- Each time a value is made, its lowest significant digit isn't zero, and it has words enough for its digits.
+- A divisor's lowest significant digit has an inverse.
+- Each step of a square root starts from a guess whose lowest digit isn't zero.
