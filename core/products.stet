@@ -39,8 +39,8 @@ pub fn multiply(radix: Radix, a: [u64], b: [u64], size: Size) -> List<u64> {
   _ = multiply_into(edit out, radix.base, significant(a, size), significant(b, size))
   proof if is_proved {
     (x, y) = (radix.value(significant(a, size)), radix.value(significant(b, size)))
-    significant_words(radix, a, size)
-    significant_words(radix, b, size)
+    significant_words(radix, a, size, significant(a, size))
+    significant_words(radix, b, size, significant(b, size))
     numbers.products_agree(x, radix.value(a), y, radix.value(b), radix.word_place(size))
   }
 
@@ -59,7 +59,7 @@ pub fn divide(radix: Radix, a: [u64], b: [u64], size: Size) -> List<u64> {
   }
 
   divisor = significant(b, size)
-  proof significant_words(radix, b, size)
+  proof significant_words(radix, b, size, divisor)
   if divisor.size < min_newton_words {
     out = long_divide(radix, a, divisor, size)
 
@@ -113,11 +113,18 @@ pub fn raise(radix: Radix, a: [u64], exponent: u64, size: Size) -> List<u64> {
 // Leaves out the words that can't affect a result of this size, so that a small integer is cheap
 // to use however many of its digits are known.
 fn significant(words: [u64], size: Size) -> [u64] {
-  claim result.size <= size and result.is_prefix_of(words)
-  claim every at in result.size..min(size, words.size) { words[at] == 0 }
+  claim result.size <= size
+  claim is_significant(result, words, size)
 
   top = words.first_items(size).find_last_where(word => word != 0) else return words[..0]
   words[..top + 1]
+}
+
+spec fn is_significant(kept: [u64], words: [u64], size: Int) -> Bool {
+  kept.size <= size
+    and kept.is_prefix_of(words)
+    and kept.last() != 0
+    and every at in kept.size..min(size, words.size) { words[at] == 0 }
 }
 
 spec fn is_product(out: [u64], a: [u64], b: [u64], base: u64) -> Bool {

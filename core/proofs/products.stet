@@ -136,8 +136,8 @@ proof fn inverse_of_lowest_digit(word: u64, inverse: u64, prime: u64) {
   claim congruent(word * inverse, 1, prime)
 }
 
-proof fn significant_words(radix: Radix, words: [u64], size: Size) {
-  spec kept = significant(words, size)
+proof fn significant_words(radix: Radix, words: [u64], size: Size, kept: [u64]) {
+  require is_significant(kept, words, size)
   claim congruent(radix.value(kept), radix.value(words), radix.word_place(size))
   claim if is_short(radix, radix.value(words)) { kept.size <= max_proved_words }
 

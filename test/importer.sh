@@ -1,0 +1,20 @@
+#!/bin/sh
+# A program that imports this package proves its `proved require` clauses again, from just the code
+# that it uses, and that can fail where the package's own proof passes. This tries README's example.
+set -eu
+
+package=$PWD
+project=$(mktemp -d)
+trap 'rm -rf "$project"' EXIT
+cd "$project"
+
+stet new . tool empty
+stet add "$package" local/padic
+rm -f src/main.tests
+sed -n '/^```stet$/,/^```$/p' "$package/README.md" | grep -v '^```' > src/main.stet
+stet prove --thorough
+
+# Each line that prints ends in a comment with what it should print.
+sed -n 's|.*Console.print.*  // ||p' src/main.stet > expected.txt
+stet run src/main.stet > printed.txt
+diff expected.txt printed.txt
