@@ -68,3 +68,11 @@ test "a far value is the root of x minus that value" {
   expect Polynomial([:padic(x.neg()), :int(1)]).lift_root(x.truncate(x.valuation + 1), max_position)
     == x
 }
+
+test "a short root is lifted from zeros that end far below it" {
+  expect Polynomial.of_ints([-3, 1]).lift_root(value("", -(1 << 50)), 4) == value("0003")
+
+  root = value("12", 1 << 47)
+  polynomial = Polynomial([:padic(root.neg()), :int(1)])
+  expect polynomial.lift_root(value("0"), root.precision) == root
+}
