@@ -1,6 +1,6 @@
 // Tries each operation at the ends of the range of positions. The exact model can't hold such
 // numbers, so the answers are compared with those for the same digits near the point.
-import padic { Padic, Polynomial, Prime, max_position }
+import padic { Coefficient, Padic, Polynomial, Prime, max_position }
 
 const far: [Int; 7] = [
   -max_position,
@@ -75,4 +75,28 @@ test "a short root is lifted from zeros that end far below it" {
   root = value("12", 1 << 47)
   polynomial = Polynomial([:padic(root.neg()), :int(1)])
   expect polynomial.lift_root(value("0"), root.precision) == root
+}
+
+// The start is only a way to choose a root, so any start that chooses it has to give the same one.
+test "a root is the same from every start that singles it out" {
+  gap = each(1 << 58, 1 << 47, 1000, 1, 0, -1)
+  root = value(each("", "2", "4321"), each(0, 3, -(1 << 50), 1 << 50))
+  start = root.truncate(root.valuation - gap)
+  three = value("00000003")
+
+  // These are 3 (x - root) and (x - root) (3 - small x), whose other root the start just rules out.
+  small = value("1234", 1 - start.valuation)
+  constant = Coefficient.padic(root.mul(three).neg())
+  linear = Polynomial([constant, :int(3)])
+  quadratic = Polynomial([constant, :padic(three.add(root.mul(small))), :padic(small.neg())])
+  for wanted in [start.precision - 1, root.valuation, root.valuation + 2, max_position] {
+    expect linear.lift_root(start, wanted) == root.truncate(wanted)
+    expect quadratic.lift_root(start, wanted) == root.truncate(wanted)
+  }
+}
+
+test "so is the root of an exact polynomial, even if it's 0" {
+  start = value("", -each(1 << 58, 1 << 47, 1000, 1, 0))
+  expect Polynomial.of_ints([-1, 3]).lift_root(start, 4) == value("3132")
+  expect Polynomial.of_ints([0, 3]).lift_root(start, max_position) == value("", max_position)
 }
