@@ -31,7 +31,29 @@ pub fn Polynomial.lift_root(self, start: Padic, precision: Position) -> Padic fa
   }
 
   disc = @isolate(start)
+  if not start.looks_zero() { return @refine(disc, start, precision) }
 
+  // Newton's method works on every position from the start's valuation up, and there may be any
+  // number of zeros between there and the root's digits.
+  nearer = @lowest_digit_of_root(start.prime, precision)
+  if nearer.looks_zero() { nearer } else { @refine(@isolate(nearer), nearer, precision) }
+}
+
+// If a disc around 0 has just one root, the terms after c0 + c1 x are too small to affect that
+// root's lowest significant digit. Returns that digit, or zeros if it isn't known or isn't below
+// `precision`.
+fn Polynomial.lowest_digit_of_root(self, prime: Prime, precision: Position) -> Padic fails Problem {
+  [constant, linear, ..] = @coefficients else panic("a constant has no simple root")
+  top = constant.valuation(prime) else return Padic.zero(prime, precision)
+  bottom = linear.valuation(prime) else panic("the derivative isn't 0 in the disc")
+  if top - bottom >= precision { return Padic.zero(prime, precision) }
+
+  dividend = constant.digits_below(prime, min(top + 1, max_position))
+  dividend.div(linear.digits_below(prime, bottom + 1)).neg()
+}
+
+// Lifts the disc's root from a start that has a significant digit.
+fn Polynomial.refine(self, disc: Disc, start: Padic, precision: Position) -> Padic fails Problem {
   // With exact coefficients, nothing else would stop the lifting before memory ran out.
   is_exact = @coefficients.all(each => each is not :padic(_))
   if is_exact and precision - start.valuation > max_digits { fail :out_of_range }
@@ -181,6 +203,15 @@ fn Coefficient.valuation(self, prime: Prime) -> Position? {
   }
 }
 
+// A p-adic coefficient may have fewer digits than are asked for.
+fn Coefficient.digits_below(self, prime: Prime, precision: Position) -> Padic fails Problem {
+  match self {
+    :int(n) => Padic.from_int(prime, n, precision)
+    :integer(n) => Padic.from_integer(prime, n, precision)
+    :padic(x) => x.truncate(precision)
+  }
+}
+
 // The next two return enough digits for every term c x^i to be known up to `working`.
 
 // This is the exact number that has zeros above x's digits, which is a point of x's disc.
@@ -197,11 +228,7 @@ fn Polynomial.coefficient_for(
 ) -> Padic fails Problem {
   precision = position(working - i128(power) * scale.point)
   coefficient = @coefficients.get(power) else return Padic.zero(prime, precision)
-  match coefficient {
-    :int(n) => Padic.from_int(prime, n, precision)
-    :integer(n) => Padic.from_integer(prime, n, precision)
-    :padic(x) => x.truncate(precision)
-  }
+  coefficient.digits_below(prime, precision)
 }
 
 fn position(n: i128) -> Position fails Problem {
