@@ -290,3 +290,9 @@ test "asking for far more digits than a coefficient has costs nothing" {
   polynomial = Polynomial([:padic(third.neg()), :int(1)])
   expect polynomial.lift_root(third.truncate(1), padic.max_position) == third
 }
+
+test "a root of more digits than any memory holds is refused, though a coefficient is p-adic" {
+  seven = Prime(7)
+  polynomial = Polynomial([:int(-2), :padic(Padic.zero(seven, padic.max_position)), :int(1)])
+  expect polynomial.lift_root(Padic.from_int(seven, 3, 1), 1 << 50) fails :out_of_range
+}
