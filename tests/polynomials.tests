@@ -296,3 +296,23 @@ test "a root of more digits than any memory holds is refused, though a coefficie
   polynomial = Polynomial([:int(-2), :padic(Padic.zero(seven, padic.max_position)), :int(1)])
   expect polynomial.lift_root(Padic.from_int(seven, 3, 1), 1 << 50) fails :out_of_range
 }
+
+test "the limit is on the digits that a root would get, whichever coefficient sets them" {
+  (constant, square, valuation) = each((1, 25, -1), (1, 1, 0), (25, 1, 1))
+  power = each(1, 3, 4)
+  asked = each(padic.max_digits + 1, 1 << 59, 4)
+  determined = each(padic.max_digits + 1, 1 << 59, 6, 3)
+
+  // This term is 0 for `determined` places beyond the lowest digit of the other two.
+  five = Prime(5)
+  var f: List<Coefficient> = [:int(constant), :int(0), :int(square), :int(0), :int(0)]
+  f[power] = :padic(Padic.zero(five, exact(constant).valuation(5) + determined - power * valuation))
+
+  root = Padic.parse(five, "...431212 * 5^{valuation}")
+  (start, digits) = (root.truncate(valuation + 1), min(asked, determined))
+  if digits > padic.max_digits {
+    expect Polynomial(f).lift_root(start, valuation + asked) fails :out_of_range
+  } else {
+    expect Polynomial(f).lift_root(start, valuation + asked) == root.truncate(valuation + digits)
+  }
+}
