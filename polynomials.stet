@@ -54,13 +54,19 @@ fn Polynomial.lowest_digit_of_root(self, prime: Prime, precision: Position) -> P
 
 // Lifts the disc's root from a start that has a significant digit.
 fn Polynomial.refine(self, disc: Disc, start: Padic, precision: Position) -> Padic fails Problem {
-  // With exact coefficients, nothing else would stop the lifting before memory ran out.
-  is_exact = @coefficients.all(each => each is not :padic(_))
-  if is_exact and precision - start.valuation > max_digits { fail :out_of_range }
+  // A coefficient's first unknown digit changes its term, and the root by that over the slope.
+  var reach = precision
+  for power, coefficient in @coefficients {
+    :padic(x) = coefficient else continue
+    unknown = x.precision + i128(power) * start.valuation - disc.slope
+    if unknown < reach { reach = Int(unknown) }
+  }
+
+  if reach - start.valuation > max_digits { fail :out_of_range }
 
   // The precisions are found by halving the final one, so no step works out digits that the next
   // won't need.
-  var steps = List<Position>(), wanted = precision
+  var steps = List<Position>(), wanted = reach
   while wanted > start.precision {
     decreases wanted - start.precision
 
@@ -71,7 +77,7 @@ fn Polynomial.refine(self, disc: Disc, start: Padic, precision: Position) -> Pad
   var root = start.truncate(precision)
   for _, next in reverse steps {
     root = @newton_step(disc, root, next)
-    if root.precision < next { break }  // The coefficients have no more to give.
+    if root.precision < next { panic("the coefficients determine the root this far") }
   }
 
   root
@@ -150,8 +156,8 @@ fn Polynomial.examine(self, start: Padic, scale: Scale, working: Position) -> Di
 // is usually enough, which saves working out each term.
 fn higher_terms(take rest: List<Padic>, center: Padic, start: Padic, floor: Int) -> Int
     fails Problem {
-  // A higher limit might be true, but would let one step of Newton's method leap far beyond what
-  // the coefficients determine. With this one, each step about doubles the digits.
+  // A higher limit might be true, but this is enough for each step of Newton's method to about
+  // double the digits.
   var lowest = floor + start.significant_digits() + 1, order = 2
   while not rest.is_empty() {
     decreases rest.size
