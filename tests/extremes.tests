@@ -100,3 +100,9 @@ test "so is the root of an exact polynomial, even if it's 0" {
   expect Polynomial.of_ints([-1, 3]).lift_root(start, 4) == value("3132")
   expect Polynomial.of_ints([0, 3]).lift_root(start, max_position) == value("", max_position)
 }
+
+test "a far root is lifted though its square is out of range" {
+  root = value("4321", max_position / 2 + 5)
+  polynomial = Polynomial([:padic(root.neg()), :int(1), :int(each(0, 1))])
+  expect polynomial.lift_root(root.truncate(root.valuation + 1), max_position) == root
+}
