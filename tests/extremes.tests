@@ -106,3 +106,35 @@ test "a far root is lifted though its square is out of range" {
   polynomial = Polynomial([:padic(root.neg()), :int(1), :int(each(0, 1))])
   expect polynomial.lift_root(root.truncate(root.valuation + 1), max_position) == root
 }
+
+test "a lift has the same verdict and digits wherever its root and its terms lie" {
+  i = far[each(0..far.size)]
+  (root, two) = (value("4321", i), value("0002"))
+  zeros = List.filled(3, Coefficient.int(0))
+  (below, above) = (zeros[..each(0, 1, 3)], zeros[..each(0, 3)])
+
+  // These are (x - root) (x - 2), and x - root times a far constant.
+  var polynomials: List<List<Coefficient>> = [
+    [:padic(root.mul(two)), :padic(root.add(two).neg()), :int(1)],
+  ]
+
+  for j in far {
+    constant = in_range(() => root.mul(value("0013", j))) else continue
+    polynomials.push([:padic(constant.neg()), :padic(value("0013", j))])
+  }
+
+  for coefficients in polynomials {
+    f = Polynomial(below + coefficients + above)
+    expect f.lift_root(value("1", i), max_position) == root
+    expect f.lift_root(value("21", i), -max_position) == value("", -max_position)
+    expect f.lift_root(value("31", i), max_position) fails :no_root
+
+    // Every root ends in the digits of this start, so it only singles out that of a line.
+    anywhere = value("", -max_position)
+    if below.size + coefficients.size == 2 {
+      expect f.lift_root(anywhere, max_position) == root
+    } else {
+      expect f.lift_root(anywhere, max_position) fails :root_unclear
+    }
+  }
+}

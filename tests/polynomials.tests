@@ -27,7 +27,7 @@ expect lifted([1, -2, 1], 7, "...00001", 8) fails :root_unclear
 expect lifted([0, 0, 1, 1], 5, "... * 5^1000000000000", 8) fails :root_unclear
 expect lifted([0, 0], 7, "...3", 8) fails :root_unclear
 expect lifted([], 7, "...3", 8) fails :root_unclear
-expect lifted([0, 0, 0, 1], 5, "...1 * 5^1000000000000000000", 8) fails :out_of_range
+expect lifted([0, 0, 0, 1], 5, "...1 * 5^1000000000000000000", 8) fails :no_root
 expect lifted([-2, 0, 1], 7, "...3", padic.max_position) fails :out_of_range
 
 // Returns a few fractions, some of which share their low digits or are equal.
