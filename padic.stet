@@ -307,6 +307,12 @@ fn Padic.with_precision(self, precision: Position) -> Padic {
   Padic { prime: @prime, valuation: @valuation, precision, words }
 }
 
+// Multiplies by the power of p that gives this valuation.
+fn Padic.moved_to(take self, valuation: Position) -> Padic {
+  precision = valuation + @significant_digits()
+  Padic { ..self, valuation, precision }
+}
+
 // Whether the two have the same digits wherever both are known.
 pub fn Padic.agrees_with(self, other: Padic) -> Bool {
   require @prime == other.prime

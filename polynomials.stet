@@ -54,36 +54,45 @@ fn Polynomial.lowest_digit_of_root(self, prime: Prime, precision: Position) -> P
 
 // Lifts the disc's root from a start that has a significant digit.
 fn Polynomial.refine(self, disc: Disc, start: Padic, precision: Position) -> Padic fails Problem {
+  if precision <= start.precision { return start.truncate(precision) }
+
   // A coefficient's first unknown digit changes its term, and the root by that over the slope.
-  var reach = precision
+  var digits = precision - start.valuation
   for power, coefficient in @coefficients {
     :padic(x) = coefficient else continue
-    unknown = x.precision + i128(power) * start.valuation - disc.slope
-    if unknown < reach { reach = Int(unknown) }
+    determined = x.precision + disc.scale.shift(power) - disc.slope
+    if determined < digits { digits = Int(determined) }
   }
 
-  if reach - start.valuation > max_digits { fail :out_of_range }
+  if digits > max_digits { fail :out_of_range }
 
   // The precisions are found by halving the final one, so no step works out digits that the next
   // won't need.
-  var steps = List<Position>(), wanted = reach
-  while wanted > start.precision {
-    decreases wanted - start.precision
+  var root = start.moved_to(0), steps = List<Position>()
+  while digits > root.precision {
+    decreases digits - root.precision
 
-    steps.push(wanted)
-    wanted = (wanted + start.precision - disc.margin).ceil_div(2)
+    steps.push(digits)
+    digits = (digits + root.precision - disc.margin).ceil_div(2)
   }
 
-  var root = start.truncate(precision)
   for _, next in reverse steps {
     root = @newton_step(disc, root, next)
     if root.precision < next { panic("the coefficients determine the root this far") }
   }
 
-  root
+  root.moved_to(start.valuation)
 }
 
-// What's known of a polynomial on a disc that has exactly one of its roots.
+// Stands for the polynomial f(p^point x) / p^term, where `point` is the start's valuation, and
+// `term` is the lowest that any c x^i has there. The work is done on that one, with the start moved
+// to match, so it stays near the point however far away the root and the terms are.
+data Scale { point: Position, term: i128 }
+
+// Returns how many places to the left a coefficient moves.
+fn Scale.shift(self, power: Size) -> i128 { i128(power) * @point - @term }
+
+// What's known of a scaled polynomial on a disc that has exactly one of its roots.
 data Disc {
   scale: Scale,
 
@@ -95,23 +104,22 @@ data Disc {
   margin: Int where it >= 1,
 }
 
-// Lower limits on the valuation of any x in a disc, and of any term c x^i there.
-data Scale { point: Position, term: Position }
-
 // Returns the root up to `precision`, which the disc's margin has to put within reach of one step.
 fn Polynomial.newton_step(self, disc: Disc, root: Padic, precision: Position) -> Padic
     fails Problem {
-  working = position(precision + disc.slope)
-  guess = disc.scale.point_for(root, working)
+  working = precision + disc.slope
+
+  // This is the exact number that has zeros above the root's digits, which is a point of the disc.
+  guess = root.with_precision(working)
 
   // The value's low digits cancel, so the derivative that divides it needs that many fewer.
-  rough_guess = guess.truncate(position(guess.precision - (root.precision - disc.scale.point)))
+  rough_guess = guess.truncate(working - root.precision)
   degree = @coefficients.size - 1
-  var value = @coefficient_for(degree, root.prime, disc.scale, working)
+  var value = @scaled_coefficient(degree, root.prime, disc.scale, working)
   var slope = copy value
   for power in reverse 0..degree {
     if power < degree - 1 { slope = slope.mul(rough_guess).add(value) }
-    value = value.mul(guess).add(@coefficient_for(power, root.prime, disc.scale, working))
+    value = value.mul(guess).add(@scaled_coefficient(power, root.prime, disc.scale, working))
   }
 
   guess.sub(value.div(slope)).truncate(precision)
@@ -121,20 +129,21 @@ fn Polynomial.newton_step(self, disc: Disc, root: Padic, precision: Position) ->
 // are.
 fn Polynomial.isolate(self, start: Padic) -> Disc fails Problem {
   scale = @scale_on(start) else fail :root_unclear
-  var digits = start.significant_digits() + 1
+  moved = start.moved_to(0)
+  var working = moved.precision + 1
   loop {
-    if @examine(start, scale, position(scale.term + digits)) is some(disc) { return disc }
-    digits *= 2
+    if @examine(moved, scale, working) is some(disc) { return disc }
+    working *= 2
   }
 }
 
 // Compares the terms g0, g1, ... as far as the `working` precision. It returns none if they're all
 // zero that far, which can't stay so as it grows unless the polynomial is exactly zero.
 fn Polynomial.examine(self, start: Padic, scale: Scale, working: Position) -> Disc? fails Problem {
-  center = scale.point_for(start, working)
+  center = start.with_precision(working)
   var rest = List<Padic>()
   for power in 0..max(@coefficients.size, 2) {
-    rest.push(@coefficient_for(power, start.prime, scale, working))
+    rest.push(@scaled_coefficient(power, start.prime, scale, working))
   }
 
   value = divide_by_linear(edit rest, center)
@@ -158,21 +167,16 @@ fn higher_terms(take rest: List<Padic>, center: Padic, start: Padic, floor: Int)
     fails Problem {
   // A higher limit might be true, but this is enough for each step of Newton's method to about
   // double the digits.
-  var lowest = floor + start.significant_digits() + 1, order = 2
+  var lowest = floor + start.precision + 1, offset = 2 * start.precision
   while not rest.is_empty() {
     decreases rest.size
 
-    offset = position(i128(order) * start.precision)
     var remaining = lowest
-    for power, coefficient in rest {
-      remaining =
-        min(remaining, offset + position(coefficient.valuation + i128(power) * start.valuation))
-    }
-
+    for coefficient in rest { remaining = min(remaining, offset + coefficient.valuation) }
     if remaining > floor { return remaining }
     lowest = min(lowest, offset + divide_by_linear(edit rest, center).valuation)
     if lowest <= floor { fail :root_unclear }
-    order += 1
+    offset += start.precision
   }
 
   lowest
@@ -190,14 +194,18 @@ fn divide_by_linear(edit coefficients: List<Padic>, center: Padic) -> Padic fail
 }
 
 // Returns none if the polynomial is exactly zero.
-fn Polynomial.scale_on(self, start: Padic) -> Scale? fails Problem {
-  var terms = List<Position>()
+fn Polynomial.scale_on(self, start: Padic) -> Scale? {
+  var terms = List<i128>()
   for power, coefficient in @coefficients {
     valuation = coefficient.valuation(start.prime) else continue
-    terms.push(position(valuation + i128(power) * start.valuation))
+    terms.push(valuation + i128(power) * start.valuation)
   }
 
   Scale { point: start.valuation, term: try terms.min() }
+}
+
+fn Coefficient.is_exact_zero(self) -> Bool {
+  self is :int(0) or (self is :integer(n) and n.is_zero())
 }
 
 // Returns none for an exact zero.
@@ -218,26 +226,19 @@ fn Coefficient.digits_below(self, prime: Prime, precision: Position) -> Padic fa
   }
 }
 
-// The next two return enough digits for every term c x^i to be known up to `working`.
-
-// This is the exact number that has zeros above x's digits, which is a point of x's disc.
-fn Scale.point_for(self, x: Padic, working: Position) -> Padic fails Problem {
-  x.with_precision(position(@point + working - @term))
-}
-
-fn Polynomial.coefficient_for(
+// Returns a coefficient of the scaled polynomial, up to `working` if it's known that far.
+fn Polynomial.scaled_coefficient(
   self,
   power: Size,
   prime: Prime,
   scale: Scale,
   working: Position,
 ) -> Padic fails Problem {
-  precision = position(working - i128(power) * scale.point)
-  coefficient = @coefficients.get(power) else return Padic.zero(prime, precision)
-  coefficient.digits_below(prime, precision)
-}
+  coefficient = @coefficients.get(power) else return Padic.zero(prime, working)
+  shift = scale.shift(power)
+  end = working - shift
+  if coefficient.is_exact_zero() or end < -max_position { return Padic.zero(prime, working) }
 
-fn position(n: i128) -> Position fails Problem {
-  if n < -max_position or n > max_position { fail :out_of_range }
-  Int(n)
+  digits = coefficient.digits_below(prime, Int(min(end, max_position)))
+  digits.moved_to(Int(digits.valuation + shift))
 }
