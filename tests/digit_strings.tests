@@ -91,6 +91,8 @@ test "digits beyond the last position are refused" {
     "...1 * 5^1152921504606846976",
     "...1.1 * 5^-1152921504606846976",
     "... * 5^9223372036854775807",
+    "... * 5^9223372036854775808",
+    "...1 * 5^-99999999999999999999",
   )
   expect Padic.parse(Prime(5), text) fails :out_of_range
 }
