@@ -78,6 +78,9 @@ fn read_digits(prime: Prime, text: Str) -> List<u64> fails Problem {
 
 fn read_exponent(prime: Prime, power: Str) -> Position fails Problem {
   written = power.trim().strip_prefix("{prime.value()}^") else fail :malformed
-  exponent = written.to_int() else fail :malformed
+  exponent = written.parse_int() catch reason {
+    fail if reason is :too_large { Problem.out_of_range } else { Problem.malformed }
+  }
+
   Position.of(exponent) else fail :out_of_range
 }
