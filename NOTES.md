@@ -2,7 +2,7 @@
 
 ## Open questions about the spec
 - **What is the square root of a value whose digits settle nothing?** The spec only says when a root may be called impossible. A value whose known digits are all zero, or a 2-adic value with too few digits, may or may not be a square. It's refused as `too_few_digits`, which is a different answer from `not_a_square`.
-- **How small is a "small fraction"?** Here its numerator and denominator fit in an Int, unless the caller gives another limit, and it's short enough that no other fraction that short matches too.
+- **How small is a "small fraction"?** Here its numerator and denominator are below 2^63 in size, unless the caller gives another limit, and it's short enough that no other fraction that short matches too.
 
 ## Rules that must always hold
 1. I'm never shown a digit that my inputs don't determine.

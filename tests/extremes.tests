@@ -1,5 +1,6 @@
 // Tries each operation at the ends of the range of positions. The exact model can't hold such
 // numbers, so the answers are compared with those for the same digits near the point.
+import big { Integer }
 import padic { Coefficient, Padic, Polynomial, Prime, max_position }
 
 const far: [Int; 7] = [
@@ -110,7 +111,7 @@ test "a far root is lifted though its square is out of range" {
 test "a lift has the same verdict and digits wherever its root and its terms lie" {
   i = far[each(0..far.size)]
   (root, two) = (value("4321", i), value("0002"))
-  zeros = List.filled(3, Coefficient.int(0))
+  zeros: List<Coefficient> = [:int(0), :integer(Integer.from_int(0)), :int(0)]
   (below, above) = (zeros[..each(0, 1, 3)], zeros[..each(0, 3)])
 
   // These are (x - root) (x - 2), and x - root times a far constant.
@@ -137,4 +138,12 @@ test "a lift has the same verdict and digits wherever its root and its terms lie
       expect f.lift_root(anywhere, max_position) fails :root_unclear
     }
   }
+}
+
+test "a root is lifted up to the last position, even if it's all zeros that far" {
+  x = each(value("", max_position), value("1", max_position - 1))
+  start = each(x, value("0"))
+  expect Polynomial([:padic(x.neg()), :int(1)]).lift_root(start, max_position) == x
+  expect Polynomial([:padic(x), :padic(value("1", -1))]).lift_root(value("0"), max_position)
+    == value("", max_position)
 }

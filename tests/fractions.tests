@@ -74,6 +74,25 @@ test "the limit covers the factors of the prime too" {
   expect recognized(Padic.parse(Prime(5), "...001 * 5^1000000000000")) == "none"
 }
 
+test "a fraction is found from the least limit that it's within" {
+  (p, other) = (each(2, 3), each(1, -7))
+  for zeros in 1..40 {
+    for (top, bottom) in [(p.pow(zeros), other.abs()), (other, p.pow(zeros))] {
+      x = Padic.from_fraction(Prime(p), top, bottom, 60)
+      least = max(top.abs(), bottom)
+      expect recognized(x, least) == if bottom == 1 { "{top}" } else { "{top}/{bottom}" }
+      expect recognized(x, least - 1) == "none"
+    }
+  }
+}
+
+test "the lowest Int is just over the usual limit" {
+  x = Padic.from_int(Prime(each(2, 5)), Int.min_value(), 200)
+  expect x.to_fraction() is none
+  found = x.to_big_fraction(power(2, 63).magnitude) else panic("no fraction")
+  expect "{found}" == "{Int.min_value()}"
+}
+
 test "a larger limit finds a longer fraction" {
   (top, bottom) = (power(3, 200).neg(), power(2, 300))
   x = Padic.from_big_fraction(Prime(7), top, bottom, 500)
