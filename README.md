@@ -71,6 +71,8 @@ A *short* value has at most 159 words of significant digits. That's 10,017 digit
 
 **Precision.** At any length, each of those calls returns as many digits as the table above says, or as were asked for. `sqrt` keeps the number of significant digits, less one in base 2. `digit` returns a digit exactly for the positions below the precision.
 
+**Comparing.** `agrees_with` is true exactly when the two values have the same digits wherever both are known.
+
 **Divisors.** `div` fails with `zero_divisor` exactly when the divisor's known digits are all zero, and so does a negative power. Other divisions, and all multiplications, succeed if both sides' significant digits lie within 2^58 places of the point.
 
 **Square roots.** At any length, `not_a_square` is never the verdict if some square has the known digits. `too_few_digits` is the verdict exactly when those are all zero, or in base 2 are just ...1 or ...01 at an even valuation. In every other case `sqrt` returns a value, and if the input is short, that value's square has all of the input's digits.
@@ -86,7 +88,7 @@ The proofs about `not_a_square` and a square root's digits assume that the base 
 - **That no more digits are determined than are returned.** The tests fill in the inputs' unknown digits in several ways, and expect the exact answers to differ in the very next digit.
 - **All of lifting.** It's tried on drawn polynomials whose roots are fractions, irrational, close, repeated or in an extension. With p-adic coefficients, the verdict and the digits have to be those that several ways of filling them in share.
 - **Which square root is returned,** and that a small fraction is found whenever there is one, in its lowest terms. Both are compared with a search in a few small bases.
-- **Writing and reading text,** and `agrees_with`.
+- **Writing and reading text.** So the digits that `digit` returns are proved, and printing the same ones is tested.
 - **That nothing outside core/ panics,** including at the last positions, and that every call ends.
 
 ## What's checked at run time

@@ -153,9 +153,8 @@ pub fn Padic.from_fraction(
 ) -> Padic fails Problem {
   claim (fails :zero_divisor) == (denominator == 0)
   claim if denominator != 0 and precision <= max_digits - 64 { succeeds }
-  claim if succeeds {
-    result.precision == precision and result.matches(numerator, denominator)
-  }
+  claim if succeeds { result.precision == precision and result.prime == prime }
+  claim if succeeds { result.matches(numerator, denominator) }
 
   proof int_is_small(prime, denominator)
   Padic.from_big_fraction(
@@ -315,9 +314,14 @@ fn Padic.moved_to(take self, valuation: Position) -> Padic {
 
 // Whether the two have the same digits wherever both are known.
 pub fn Padic.agrees_with(self, other: Padic) -> Bool {
+  spec lowest = min(@valuation, other.valuation)
+  spec modulus = @prime.place(min(@precision, other.precision) - lowest)
   require @prime == other.prime
+  claim result == congruent(@known_from(lowest) - other.known_from(lowest), 0, modulus)
 
-  @sub(other).looks_zero()
+  gap = @sub(other)
+  proof stands_for_zeros(gap, @known_from(lowest) - other.known_from(lowest), lowest)
+  gap.looks_zero()
 }
 
 pub fn Padic.neg(self) -> Padic {
@@ -489,13 +493,14 @@ pub fn Padic.pow(self, exponent: Int) -> Padic fails Problem {
     succeeds or fails :zero_divisor
   }
 
+  claim if exponent == 0 and @significant_digits() <= max_digits { succeeds }
+  claim if succeeds { result.prime == @prime }
   claim if succeeds and exponent == 0 {
     result.stands_for(1, 0) and result.precision == max(@significant_digits(), 1)
   }
 
   claim if succeeds and exponent != 0 {
-    result.prime == @prime
-      and result.valuation == @valuation * exponent
+    result.valuation == @valuation * exponent
       and result.significant_digits() == @digits_when_raised(exponent.abs())
   }
 

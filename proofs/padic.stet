@@ -65,6 +65,25 @@ proof fn same_valuation(x: Padic, unit: Int, zeros: Int, lowest: Int) {
   numbers.factors_are_unique(x.unit(), p, x.valuation - lowest)
 }
 
+// A value looks zero exactly when the numbers that it stands for end in zeros that far.
+proof fn stands_for_zeros(x: Padic, n: Int, lowest: Int) {
+  spec modulus = x.prime.place(x.precision - lowest)
+
+  require x.stands_for(n, lowest)
+
+  claim (x.valuation == x.precision) == congruent(n, 0, modulus)
+
+  (p, zeros) = (x.prime.value(), x.valuation - lowest)
+  numbers.symmetric(x.known_from(lowest), n, modulus)
+  if x.valuation < x.precision and congruent(n, 0, modulus) {
+    lowest_digit(x)
+    power_of_sum(p, x.significant_digits(), zeros)
+    scaling_keeps_order(x.unit(), p.power(x.significant_digits()), p.power(zeros))
+    transitive(x.known_from(lowest), n, 0, modulus)
+    numbers.same_remainder(x.known_from(lowest), 0, modulus)
+  }
+}
+
 proof fn has_every_digit(x: Padic, n: Int) {
   spec p = x.prime.value()
 
