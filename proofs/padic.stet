@@ -74,13 +74,11 @@ proof fn stands_for_zeros(x: Padic, n: Int, lowest: Int) {
   claim (x.valuation == x.precision) == congruent(n, 0, modulus)
 
   (p, zeros) = (x.prime.value(), x.valuation - lowest)
-  numbers.symmetric(x.known_from(lowest), n, modulus)
   if x.valuation < x.precision and congruent(n, 0, modulus) {
     lowest_digit(x)
     power_of_sum(p, x.significant_digits(), zeros)
     scaling_keeps_order(x.unit(), p.power(x.significant_digits()), p.power(zeros))
     transitive(x.known_from(lowest), n, 0, modulus)
-    numbers.same_remainder(x.known_from(lowest), 0, modulus)
   }
 }
 
