@@ -57,7 +57,7 @@ A word holds as many digits as fit in 63 bits, which is 22 in base 7. Long value
 | 1,000,000 | 90 µs | 13 ms | 24 ms | 29 ms | 51 ms | 3 ms |
 | 100,000,000 | 23 ms | 1.5 s | 5 s | 6 s | 11 s | 0.8 s |
 
-The last row takes 1 GB of memory. To measure your own machine, build with `stet build bench/main.stet -o tmp/bench`, and run `tmp/bench 20 1000 1000000`.
+The last row takes 1 GB of memory. A lift converts each `:integer` coefficient again at every step, so pass a very long one as `:padic`. To measure your own machine, build with `stet build bench/main.stet -o tmp/bench`, and run `tmp/bench 20 1000 1000000`.
 
 ## What's proved
 These hold for every call that returns. laws.stet states the main rules, in terms that meaning.stet defines.
@@ -77,7 +77,7 @@ A *short* value has at most 159 words of significant digits. That's 10,017 digit
 
 **Square roots.** At any length, `not_a_square` is never the verdict if some square has the known digits. `too_few_digits` is the verdict exactly when those are all zero, or in base 2 are just ...1 or ...01 at an even valuation. In every other case `sqrt` returns a value, and if the input is short, that value's square has all of the input's digits.
 
-**Fractions.** At any length, a fraction that `to_fraction` returns has every known digit and is within the limit. So is one from `to_big_fraction`, whose digits are proved if the value is short or the denominator fits in 159 words.
+**Fractions.** At any length, a fraction that `to_fraction` returns has every known digit and is within the limit. So is one from `to_big_fraction`, whose digits are proved if the value is short or the denominator fits in 159 words. That's because each is checked on every call, by expanding it again, and none is returned if it fails. The search for it is only tested.
 
 **Guards.** No index, sum, shift or division in core/ can panic. It has a few explicit panics, such as for a transform of over 2^36 words.
 
@@ -86,7 +86,7 @@ The proofs about `not_a_square` and a square root's digits assume that the base 
 ## What's only tested
 - **The digits of long results.** Products and quotients are compared with big integers on each side of every change of method, and products of drawn sizes with long multiplication. test/million_digits.stet checks a million digits. test/optimized.sh runs that and the tests again on optimized code, which uses the processor's vector instructions.
 - **That no more digits are determined than are returned.** The tests fill in the inputs' unknown digits in several ways, and expect the exact answers to differ in the very next digit.
-- **All of lifting.** It's tried on drawn polynomials whose roots are fractions, irrational, close, repeated or in an extension. With p-adic coefficients, the verdict and the digits have to be those that several ways of filling them in share.
+- **All of lifting.** It's tried on drawn polynomials whose roots are fractions, irrational, close, repeated or in an extension. With p-adic coefficients, the verdict and the digits have to be those that several ways of filling them in share. Roots, starts and terms at the last positions have to give the same answers as near the point.
 - **Which square root is returned,** and that a small fraction is found whenever there is one, in its lowest terms. Both are compared with a search in a few small bases.
 - **Writing and reading text.** So the digits that `digit` returns are proved, and printing the same ones is tested.
 - **That nothing outside core/ panics,** including at the last positions, and that every call ends.
