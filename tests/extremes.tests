@@ -146,4 +146,5 @@ test "a root is lifted up to the last position, even if it's all zeros that far"
   expect Polynomial([:padic(x.neg()), :int(1)]).lift_root(start, max_position) == x
   expect Polynomial([:padic(x), :padic(value("1", -1))]).lift_root(value("0"), max_position)
     == value("", max_position)
+  expect Polynomial([:padic(x.neg()), :int(5)]).lift_root(value("0"), max_position) == moved(x, -1)
 }
