@@ -1,11 +1,7 @@
 # Notes
 
 ## Open questions about the spec
-- **What is the square root of a value whose digits settle nothing?** The spec only says when a root may be called impossible. A value whose known digits are all zero, or a 2-adic value with too few digits, may or may not be a square. It's refused as `too_few_digits`, which is a different answer from `not_a_square`.
-- **How small is a "small fraction"?** Here its numerator and denominator are below 2^63 in size, unless the caller gives another limit, and it's short enough that no other fraction that short matches too.
-- **Should a root in an extension stop a lift?** Here it does. In base 3, x^2 + 1 from the start `...` is `root_unclear`, though it has no 3-adic root, and so is x^3 + x, whose only one is 0. The alternative is to search the further digits, and count only p-adic roots.
-- **Should `pow(0)` be an exception to rule 2?** Its answer is exactly 1, so every digit is determined, and no value can hold them all. Here it gets as many as its input has. The alternative is to refuse it, or to take a precision.
-- **Is `....12` a slip for `...12`?** `parse` reads the fourth dot as the point, which gives `...12 * p^-2`. Values are never written that way, so it could be refused instead.
+None.
 
 ## Rules that must always hold
 1. I'm never shown a digit that my inputs don't determine.
@@ -14,13 +10,22 @@
 4. I'm told that there's no square root only when the known digits prove it.
 5. A lifted root is a root of my polynomial, and the only one that ends in the digits that I started from.
 6. A fraction that I'm shown matches every known digit.
+7. No root is missing from a list that I'm given, none is there twice, and nothing else is there.
+8. Every digit and multiplicity in that list is right, whatever my coefficients' unknown digits are.
 
 ## Other rules
 - No value is exact. An integer has only the digits that were asked for, so 0 can't be told from a high power of the prime. Only a polynomial's integer coefficients are exact.
 - `sqrt` returns the root whose lowest significant digit is the smaller, or in base 2 the one whose significant digits end in 01. In base 2 it has one significant digit fewer than its input.
-- `pow(0)` is 1, to as many significant digits as the value has, and at least one. That holds for a value whose known digits are all zero too, but a negative power of one is refused as `zero_divisor`.
+- A value whose known digits are all zero, or a 2-adic value with too few digits, may or may not be a square. `sqrt` refuses it as `too_few_digits`, which is a different answer from `not_a_square`.
+- `pow(0)` is the one exception to rule 2, since no value can hold every digit of 1. It has as many significant digits as the value has, and at least one. That holds for a value whose known digits are all zero too, but a negative power of one is refused as `zero_divisor`.
 - Every digit of a lift's start is taken as known. A start with a wrong digit is refused as `no_root`, and isn't corrected.
-- A lift is `root_unclear` whenever a second root is as close to the start as its digits allow, even if that root lies in an extension of the p-adic numbers. For a simple root, a longer start settles it, if the coefficients have digits enough.
+- A lift is `root_unclear` whenever a second root is as close to the start as its digits allow, even if that root lies in an extension of the p-adic numbers. So in base 3, x^2 + 1 and x^3 + x are both `root_unclear` from the start `...`. For a simple root, a longer start settles it, if the coefficients have digits enough.
+- A list of roots has each distinct p-adic root once, with its multiplicity, and may be empty. Roots that lie only in an extension aren't listed, and don't stop the search. Of two roots, the first has the smaller digit at the lowest position where they differ.
+- A listed root has the precision asked for. It has less where p-adic coefficients determine no more, as in a lift. It has just enough more to single it out from every other root, even in an extension, so a simple one works as a lift's start.
+- With only integer coefficients, a list is `root_unclear` just for the zero polynomial. Exact zeros at the top are ignored.
+- With p-adic coefficients, a list is `root_unclear` unless one list is right for every way of filling in their digits, and there's no partial list. So it's refused if the top coefficient's known digits are all zero, and the only repeated root that it can hold is a 0 that comes from exact zeros at the bottom.
+- A list is `out_of_range` if any root in it would be, with the digits that single it out. A coefficient in another prime panics, as in a lift.
+- A fraction is small if its numerator and denominator are below 2^63 in size, unless the caller gives another limit, and it's short enough that no other fraction that short matches too.
 - A value whose known digits are all zero matches the fraction 0.
-- A value is written with a power, as in `...12 * 5^-7`, if it knows no digit to the left of the point or ends in more than 100 zeros. `parse` needs the leading `...` or `…`.
+- A value is written with a power, as in `...12 * 5^-7`, if it knows no digit to the left of the point or ends in more than 100 zeros. `parse` needs the leading `...` or `…`, and reads a fourth dot as the point, so `....12` is `...12 * p^-2`.
 - Positions run from -2^60 to 2^60, and a result beyond them is refused as `out_of_range`. So is a request for more than 2^48 digits, which would fill tens of terabytes. A lift counts just the significant digits that it would return. Below that, only memory limits the number of significant digits, and running out of it stops the program.
