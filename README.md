@@ -1,7 +1,7 @@
 # padic
 A Stet package of p-adic numbers: numbers in a prime base whose digits run forever to the left. Each value records how many of its digits are known, and no operation reports a digit that its inputs don't determine.
 
-Add it to a program with `stet add DIR local/padic`, where DIR is this folder. The first time, that takes over a minute on four cores. The program's first `stet prove` takes about twenty seconds longer too, since it proves part of the package again. `sh slow/importer.sh` does both with this example, so run it after changing a proof.
+Add it to a program with `stet add DIR local/padic`, where DIR is this folder. The first time, that takes over a minute on four cores. The program's first `stet prove` takes about twenty seconds longer too, since it proves part of the package again. test/importer.sh does both with this example, and runs with the other scripts.
 
 ```stet
 import local/padic { Padic, Polynomial, Prime }
