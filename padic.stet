@@ -13,14 +13,17 @@ part meaning
 part polynomials
 part proofs/padic
 part proofs/square_roots
+part roots
 part square_roots
 
 import big { Integer, Nat }
+import ./core/factors
 import ./core/integers
 import ./core/numbers { congruent, transitive, unit_of, valuation_of }
 import ./core/primes { is_prime }
 import ./core/products
 import ./core/radix { Radix, low_digits_are_zero, place_of_word, words_cover_digits }
+import ./core/residues
 import ./core/values
 import ./core/word
 import ./core/word_roots
@@ -39,7 +42,7 @@ pub type Problem =
   | not_a_square    // The known digits prove that there's no square root.
   | too_few_digits  // The known digits don't settle whether there's a square root.
   | no_root         // The known digits prove that no root of the polynomial ends in them.
-  | root_unclear    // The known digits don't single out one simple root.
+  | root_unclear    // The known digits don't single out one simple root, or settle a list of roots.
   | out_of_range    // A result's digits would lie beyond max_position, or be over max_digits.
   | malformed       // A text isn't a string of digits in this base.
 

@@ -25,10 +25,8 @@ pub fn Polynomial.of_ints(coefficients: [Int]) -> Polynomial {
 // coefficients determine it if that's less. It fails with `no_root` if the digits prove that
 // there's none, and with `root_unclear` if they don't single out one simple root.
 pub fn Polynomial.lift_root(self, start: Padic, precision: Position) -> Padic fails Problem {
-  // As a `require`, this loop would draw a warning in every program that calls it.
-  if @coefficients.any(each => each is :padic(x) and x.prime != start.prime) {
-    panic("a coefficient and the start have different primes")
-  }
+  // As a `require`, this would draw a warning in every program that calls it.
+  if not @is_in_base(start.prime) { panic("a coefficient and the start have different primes") }
 
   disc = @isolate(start)
   if not start.looks_zero() { return @refine(disc, start, precision) }
@@ -37,6 +35,10 @@ pub fn Polynomial.lift_root(self, start: Padic, precision: Position) -> Padic fa
   // number of zeros between there and the root's digits.
   nearer = @lowest_digit_of_root(start.prime, precision)
   if nearer.looks_zero() { nearer } else { @refine(@isolate(nearer), nearer, precision) }
+}
+
+fn Polynomial.is_in_base(self, prime: Prime) -> Bool {
+  not @coefficients.any(each => each is :padic(x) and x.prime != prime)
 }
 
 // If a disc around 0 has just one root, the terms after c0 + c1 x are too small to affect that
@@ -87,7 +89,19 @@ fn Polynomial.refine(self, disc: Disc, start: Padic, precision: Position) -> Pad
 // Stands for the polynomial f(p^point x) / p^term, where `point` is the start's valuation, and
 // `term` is the lowest that any c x^i has there. The work is done on that one, with the start moved
 // to match, so it stays near the point however far away the root and the terms are.
-data Scale { point: Position, term: i128 }
+data Scale { point: Int, term: i128 }
+
+// Takes each coefficient's valuation. Returns none if the polynomial is exactly zero.
+fn Scale.at(point: Int, valuations: [Position?]) -> Scale? {
+  var lowest: i128? = none
+  for power, known in valuations {
+    valuation = known else continue
+    term = valuation + i128(power) * point
+    lowest = min(lowest else term, term)
+  }
+
+  Scale { point, term: try lowest }
+}
 
 // Returns how many places to the left a coefficient moves.
 fn Scale.shift(self, power: Size) -> i128 { i128(power) * @point - @term }
@@ -128,7 +142,7 @@ fn Polynomial.newton_step(self, disc: Disc, root: Padic, precision: Position) ->
 // Fails unless the start's disc has exactly one root, whatever the coefficients' unknown digits
 // are.
 fn Polynomial.isolate(self, start: Padic) -> Disc fails Problem {
-  scale = @scale_on(start) else fail :root_unclear
+  scale = Scale.at(start.valuation, @valuations(start.prime)) else fail :root_unclear
   moved = start.moved_to(0)
   var working = moved.precision + 1
   loop {
@@ -193,15 +207,8 @@ fn divide_by_linear(edit coefficients: List<Padic>, center: Padic) -> Padic fail
   coefficients.remove(0)
 }
 
-// Returns none if the polynomial is exactly zero.
-fn Polynomial.scale_on(self, start: Padic) -> Scale? {
-  var terms = List<i128>()
-  for power, coefficient in @coefficients {
-    valuation = coefficient.valuation(start.prime) else continue
-    terms.push(valuation + i128(power) * start.valuation)
-  }
-
-  Scale { point: start.valuation, term: try terms.min() }
+fn Polynomial.valuations(self, prime: Prime) -> List<Position?> {
+  @coefficients.map(each => each.valuation(prime))
 }
 
 fn Coefficient.is_exact_zero(self) -> Bool {

@@ -1,0 +1,190 @@
+// Lists all of a polynomial's roots, by finding a start for each one and lifting it.
+//
+// The search compares the terms g0, g1, ... on a disc, as polynomials.stet does. The lowest digits
+// of the lowest terms make a polynomial modulo p, the disc's *reduction*. Its degree is the number
+// of roots in the disc, counting those in extensions. Its roots are the digits that can come next,
+// and each one's multiplicity is the number of roots that go on that way.
+//
+// The search only reads digits that are known, so it's the same however the rest are filled in. If
+// it needs one that isn't, every number in that disc is a root for some way of filling them in, and
+// no list is right for them all.
+part of padic
+
+pub data Root { value: Padic, multiplicity: Size }
+
+// Returns each p-adic root once. Of two roots, the first has the smaller digit at the lowest
+// position where they differ. Each is known to `precision`, or less if the coefficients determine
+// no more, or more if it takes more to single it out, even from roots in an extension.
+//
+// It fails with `root_unclear` for the zero polynomial, and if the known digits of p-adic
+// coefficients don't settle the list.
+pub fn Polynomial.roots(self, prime: Prime, precision: Position) -> List<Root> fails Problem {
+  if not @is_in_base(prime) { panic("a coefficient has a different prime") }
+
+  (distinct, powers) = @without_repeats()
+  starts = distinct.single_out_roots(prime).map(cluster => cluster.start())
+  starts.map(start => lift_in_factor(powers, start, max(precision, start.precision)))
+}
+
+data Power { factor: Polynomial, exponent: Size }
+
+// Returns a polynomial that has each of the roots once, and the powers whose product has them as
+// often as this one does. With a p-adic coefficient, only 0 can be sure to be a repeated root, so
+// it's left to the search to refuse any other.
+fn Polynomial.without_repeats(self) -> (Polynomial, List<Power>) fails Problem {
+  top = @coefficients.find_last_where(each => not each.is_exact_zero()) else fail :root_unclear
+  zeros = @coefficients.find_where(each => not each.is_exact_zero()) else panic("the top isn't 0")
+  var rest = Polynomial(@coefficients[zeros..top + 1]), powers = List<Power>()
+  if zeros > 0 {
+    powers.push(Power { factor: Polynomial.of_ints([0, 1]), exponent: zeros })
+  }
+
+  exact = rest.coefficients.filter_map(each => each.to_integer())
+  if exact.size < rest.coefficients.size {
+    powers.push(Power { factor: rest, exponent: 1 })
+  } else {
+    sorted = factors.by_multiplicity(exact)
+    rest = of_integers(sorted.distinct)
+    for each in sorted.factors {
+      powers.push(Power { factor: of_integers(each.coefficients), exponent: each.multiplicity })
+    }
+  }
+
+  if zeros > 0 { rest.coefficients.insert(0, :int(0)) }
+  (rest, powers)
+}
+
+fn of_integers(coefficients: [Integer]) -> Polynomial {
+  Polynomial(coefficients.map(n => Coefficient.integer(n)))
+}
+
+fn Coefficient.to_integer(self) -> Integer? {
+  match self {
+    :int(n) => Integer.from_int(n)
+    :integer(n) => n
+    :padic(_) => none
+  }
+}
+
+// The start singles out one root, so only one factor has a root that ends in its digits.
+fn lift_in_factor(powers: [Power], start: Padic, precision: Position) -> Root fails Problem {
+  for power in powers {
+    value = power.factor.lift_root(start, precision) catch :no_root { continue }
+    return Root { value, multiplicity: power.exponent }
+  }
+
+  panic("each root belongs to a factor")
+}
+
+// Some roots that are closer to a disc than any others are. Those that are p-adic lie in it.
+data Cluster {
+  // The disc is the numbers that end in center * p^point. Unless the center is all zeros, its
+  // valuation is 0, so the work stays near the point, even for a disc that's out of range.
+  center: Padic,
+  point: Int,
+  count: Size,
+
+  // The valuation of the scaled polynomial's term g[count], which is below all the later ones.
+  last_term: Position,
+}
+
+fn Cluster.start(self) -> Padic fails Problem {
+  @center.moved_to(checked_valuation(@point + @center.valuation, @center.significant_digits()))
+}
+
+// Returns the widest disc that singles out each p-adic root, in order. The top coefficient can't be
+// an exact zero, and an exact polynomial can't have a repeated root.
+fn Polynomial.single_out_roots(self, prime: Prime) -> List<Cluster> fails Problem {
+  // There may be one more root, as far to the right of the point as you like.
+  if @coefficients.last() is some(:padic(top)) and top.looks_zero() { fail :root_unclear }
+
+  valuations = @valuations(prime)
+  everything = Cluster {
+    center: Padic.zero(prime, 0),
+    point: min(first_crossing(valuations) else 0, -max_position),
+    count: @coefficients.size - 1,
+    last_term: 0,
+  }
+
+  var singles = List<Cluster>(), pending: List<Cluster> = [everything]
+  while pending.pop() is some(cluster) {
+    match cluster.count {
+      0 => {}
+      1 => singles.push(cluster)
+      else => pending.append(@split(cluster, valuations).reversed())
+    }
+  }
+
+  singles
+}
+
+// Returns the smaller clusters that a cluster's p-adic roots lie in, in order.
+fn Polynomial.split(self, take cluster: Cluster, valuations: [Position?]) -> List<Cluster>
+    fails Problem {
+  prime = cluster.center.prime
+
+  // Any number of zeros may come before a root's lowest digit, so they're skipped all at once.
+  if cluster.center.looks_zero() {
+    point = first_crossing(valuations[..cluster.count + 1]) else panic("0 isn't a repeated root")
+    cluster = Cluster { ..cluster, center: Padic.zero(prime, 0), point, last_term: 0 }
+  }
+
+  scale = Scale.at(cluster.point, valuations) else panic("the polynomial isn't zero")
+  position = cluster.center.precision
+  around = @expanded(cluster.center, scale, cluster.count, cluster.last_term + 1)
+  terms = List.filled_by(around.size, at => around[at].moved_left(at * position))
+  lowest = terms.map(term => term.valuation).min() else panic("there are terms")
+
+  // The other roots have left, so this one needs no next digit, and that may not be known.
+  if terms.find_last_where(term => term.valuation == lowest) == 1 and not terms[1].looks_zero() {
+    return [Cluster { ..cluster, count: 1, last_term: lowest }]
+  }
+
+  var reduction = terms.map(term => u64(term.digit(lowest) else fail Problem.root_unclear))
+  residues.trim(edit reduction)
+  residues.roots(word.Divisor(prime.radix.prime), reduction).map(((digit, count)) => Cluster {
+    center: cluster.center.with_next_digit(digit),
+    point: cluster.point,
+    count,
+    last_term: lowest + count,
+  })
+}
+
+// Takes the valuations of a polynomial's coefficients, with none for an exact zero, and returns the
+// lowest valuation of x at which the last term isn't below all the others. No p-adic root has a
+// lower one. It returns none if there's no other term.
+fn first_crossing(valuations: [Position?]) -> Int? {
+  degree = valuations.size - 1
+  top = valuations[degree] else panic("the top coefficient isn't zero")
+  var first: Int? = none
+  for power in 0..degree {
+    valuation = valuations[power] else continue
+    crossing = (valuation - top).ceil_div(degree - power)
+    first = min(first else crossing, crossing)
+  }
+
+  first
+}
+
+// Returns the scaled polynomial's coefficients in powers of x - center, up to that of `last`. They
+// have the `working` precision, if they're known that far.
+fn Polynomial.expanded(
+  self,
+  center: Padic,
+  scale: Scale,
+  last: Size,
+  working: Position,
+) -> List<Padic> fails Problem {
+  size = if center.looks_zero() { last + 1 } else { @coefficients.size }
+  var rest = List.filled_by(size, power => @scaled_coefficient(power, center.prime, scale, working))
+  if center.looks_zero() { return rest }
+
+  exact_center = center.with_precision(working)
+  List.filled_by(last + 1, _ => divide_by_linear(edit rest, exact_center))
+}
+
+fn Padic.with_next_digit(self, digit: u64) -> Padic fails Problem {
+  @with_precision(@precision + 1).add(Padic.from_int(@prime, Int(digit), 1).moved_left(@precision))
+}
+
+fn Padic.moved_left(self, places: Int) -> Padic { @moved_to(@valuation + places) }
