@@ -31,7 +31,7 @@ expect lifted([0, 0, 0, 1], 5, "...1 * 5^1000000000000000000", 8) fails :no_root
 expect lifted([-2, 0, 1], 7, "...3", padic.max_position) fails :out_of_range
 
 // Returns a few fractions, some of which share their low digits or are equal.
-fn random_roots(edit rng: random.Rng, p: Int) -> List<Exact> {
+pub fn random_roots(edit rng: random.Rng, p: Int) -> List<Exact> {
   var roots = List<Exact>()
   for _ in 0..rng.between(1, 5) {
     step = exact(rng.between(-9, 9), rng.between(1, 9)).mul(model.place(p, rng.between(-2, 5)))
@@ -44,13 +44,13 @@ fn random_roots(edit rng: random.Rng, p: Int) -> List<Exact> {
 }
 
 // Multiplies out the factors (bottom * x - top).
-fn with_roots(roots: [Exact]) -> List<Integer> {
+pub fn with_roots(roots: [Exact]) -> List<Integer> {
   var f: List<Integer> = [Integer.from_int(1)]
   for root in roots { f = product(f, [root.top.neg(), root.bottom]) }
   f
 }
 
-fn of_integers(coefficients: [Integer]) -> Polynomial {
+pub fn of_integers(coefficients: [Integer]) -> Polynomial {
   Polynomial(coefficients.map(n => Coefficient.integer(n)))
 }
 
@@ -157,11 +157,11 @@ test "those draws reach each verdict at each degree, from short starts and long 
 
 // A polynomial whose roots lie around `origin`. Either they're all p-adic numbers, and `roots` has
 // them to a precision of `searched_digits`, or it's irreducible and `roots` is empty.
-data Factor { coefficients: List<Integer>, origin: Exact, roots: List<Exact> }
+pub data Factor { coefficients: List<Integer>, origin: Exact, roots: List<Exact> }
 
-const searched_digits = 24
+pub const searched_digits = 24
 
-fn random_factor(edit rng: random.Rng, p: Int, origin: Exact) -> Factor {
+pub fn random_factor(edit rng: random.Rng, p: Int, origin: Exact) -> Factor {
   var in_t: List<Integer> = [Integer.from_int(1)], last_digits = List<Int>()
   match rng.below(3) {
     // By Eisenstein's criterion, these roots lie in a ramified extension.
