@@ -142,12 +142,30 @@ fn Polynomial.split(self, take cluster: Cluster, valuations: [Position?]) -> Lis
 
   var reduction = terms.map(term => u64(term.digit(lowest) else fail Problem.root_unclear))
   residues.trim(edit reduction)
-  residues.roots(word.Divisor(prime.radix.prime), reduction).map(((digit, count)) => Cluster {
-    center: cluster.center.with_next_digit(digit),
-    point: cluster.point,
-    count,
-    last_term: lowest + count,
+  residues.roots(word.Divisor(prime.radix.prime), reduction).map(((digit, count)) => {
+    center = cluster.center.with_next_digit(digit)
+    next = Cluster { center, point: cluster.point, count, last_term: lowest + count }
+    if count == cluster.count and not center.looks_zero() { @narrowed(next, scale) } else { next }
   })
+}
+
+// Roots that shared their last digit may share a million more. This takes a step of Newton's method
+// toward their mean, which about doubles the digits, and keeps those that the roots do share.
+fn Polynomial.narrowed(self, take cluster: Cluster, scale: Scale) -> Cluster fails Problem {
+  (position, count) = (cluster.center.precision, cluster.count)
+  working = cluster.last_term + count * position
+  around = @expanded(cluster.center, scale, count, working)
+  slope = around[count].mul(Padic.from_int(cluster.center.prime, count, working))
+  step = around[count - 1].div(slope)
+
+  // If p divides the count, the mean can lie outside the disc.
+  if step.valuation < position { return cluster }
+
+  mean = cluster.center.with_precision(2 * position).sub(step)
+  valuations = @expanded(mean, scale, count, working).map(each => some(each.valuation))
+  shared = first_crossing(valuations) else panic("there are lower terms")
+  last_term = cluster.last_term + count * (shared - position)
+  Cluster { ..cluster, center: mean.with_precision(shared), last_term }
 }
 
 // Takes the valuations of a polynomial's coefficients, with none for an exact zero, and returns the

@@ -91,3 +91,30 @@ test "a coefficient in another base is the caller's bug" {
   f = Polynomial([:padic(Padic.from_int(Prime(5), 1, 3))])
   expect tasks.isolated(() => f.roots(Prime(7), 3)) fails tasks.StopReport { .. }
 }
+
+test "roots that share thousands of digits are told apart, whether or not p divides their number" {
+  (p, square) = each((2, -7), (3, -2), (7, 2))
+  (count, shared) = (each(2, 3, 4), 5000)
+
+  // Each factor is x^2 - a, and their constants differ only from the position `shared` up.
+  var f: List<Integer> = [Integer.from_int(1)], expected = List<Padic>()
+  for k in 0..count {
+    a = Integer.from_int(p).pow(shared).mul_int(k).add_int(square)
+    f = product(f, [a.neg(), Integer.from_int(0), Integer.from_int(1)])
+    root = Padic.from_integer(Prime(p), a, shared + 9).sqrt()
+    expected.extend([root, root.neg()])
+  }
+
+  found = Polynomial(f.map(n => Coefficient.integer(n))).roots(Prime(p), 1)
+  expect found.size == expected.size
+  for root in expected {
+    closest = try expected.filter(x => x != root).map(x => x.sub(root).valuation).max()
+    expect found.has(padic.Root { value: root.truncate(closest + 1), multiplicity: 1 })
+  }
+}
+
+test "no number of digits settles a repeated root" {
+  four = Padic.from_int(Prime(7), 4, 30_000)
+  f = Polynomial([:padic(four), :int(0), :int(-4), :int(0), :int(1)])
+  expect f.roots(Prime(7), 3) fails :root_unclear
+}
