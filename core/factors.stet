@@ -43,60 +43,87 @@ fn derivative(f: [Integer]) -> List<Integer> {
 // A greatest common divisor, and what's left of each side without it.
 data Gcd { common: List<Integer>, left: List<Integer>, right: List<Integer> }
 
-// Euclid's algorithm would make the coefficients grow, so it's run modulo one prime after another,
+// Euclid's algorithm would make the coefficients grow, so it's run modulo more and more primes,
 // until the answers spell a polynomial that divides both sides. No prime's answer has too low a
 // degree, so that one is the greatest.
 fn gcd(a: [Integer], b: [Integer]) -> Gcd {
-  top = a.last() else panic("the polynomial isn't zero")
-  var guess = Guess(a.size), candidate = u64(Int.max_value())
+  var primes = primes_below(1 << 63, 1)
   loop {
-    candidate = candidate.checked_sub(2) else panic("no memory holds the product of these primes")
-    if not word.is_prime(candidate) { continue }
-    prime = Divisor(candidate)
-    scale = residue(top, prime)
-    if scale == 0 { continue }
-
-    image = residues.gcd(prime, reduced(a, prime), reduced(b, prime))
-    if image.size == 1 {
-      return Gcd { common: [Integer.from_int(1)], left: a, right: b }
-    }
-
-    // Modulo a few primes, the two sides share more than they really do.
-    if image.size < guess.coefficients.size { guess = Guess(image.size) }
-    if image.size != guess.coefficients.size { continue }
-
-    // With a's top coefficient as its own, the divisor has no fractions.
-    if guess.adjust(prime, image.map(digit => prime.mul_mod(digit, scale))) { continue }
-    common = without_content(guess.coefficients)
-    left = exact_quotient(copy a, common) else continue
-    right = exact_quotient(copy b, common) else continue
-    return Gcd { common, left, right }
+    if gcd_by(primes, a, b) is some(found) { return found }
+    smallest = primes.last() else panic("there's at least one")
+    primes = primes_below(smallest.value, 2 * primes.size)
   }
 }
 
-// The smallest coefficients that fit the primes so far, whose product is `modulus`.
-data Guess { coefficients: List<Integer>, modulus: Integer }
-
-fn Guess.new(size: Size) -> Guess {
-  Guess { coefficients: List.filled(size, Integer.from_int(0)), modulus: Integer.from_int(1) }
-}
-
-// Makes the guess fit one more prime, by the Chinese remainder theorem. Returns whether it changed.
-fn Guess.adjust(edit self, prime: Divisor, image: [u64]) -> Bool {
-  require image.size == @coefficients.size
-
-  inverse = residues.inverse(prime, residue(@modulus, prime))
-  var has_changed = false
-  for at, edit coefficient in @coefficients {
-    steps = prime.mul_mod(prime.sub_mod(image[at], residue(coefficient, prime)), inverse)
-    if steps == 0 { continue }
-    fewest = if steps > prime.value / 2 { i128(steps) - prime.value } else { i128(steps) }
-    coefficient = coefficient.add(@modulus.mul(Integer.from_i128(fewest)))
-    has_changed = true
+fn primes_below(limit: u64, count: Int) -> List<Divisor> {
+  var primes = List<Divisor>(), candidate = limit
+  while primes.size < count {
+    candidate = candidate.checked_sub(1) else panic("no memory holds so many primes")
+    if word.is_prime(candidate) { primes.push(Divisor(candidate)) }
   }
 
-  @modulus = @modulus.mul(Integer.from_i128(prime.value))
-  has_changed
+  primes
+}
+
+// Returns none if the primes are too few, or one of them misleads.
+fn gcd_by(primes: [Divisor], a: [Integer], b: [Integer]) -> Gcd? {
+  one = Integer.from_int(1)
+  image = try gcd_modulo(primes, a, b, one)
+  if image.size == 1 { return Gcd { common: [one], left: a, right: b } }
+
+  // Each coefficient is taken to be the nearest to 0 that fits. A wrong one is nearly always about
+  // as long as the modulus, and isn't worth dividing by.
+  modulus = product(primes)
+  half = modulus.shr(1)
+  guess = image.map(n => remainder(n.add(half), modulus).sub(half))
+  if guess.any(n => n.abs().compare(modulus.shr(20)) > 0) { return none }
+
+  common = without_content(guess)
+  Gcd { common, left: try exact_quotient(a, common), right: try exact_quotient(b, common) }
+}
+
+// Returns the greatest common divisor over `weight`, modulo the product of the primes. It's given
+// a's top coefficient, so that it has no fractions. The two halves of the primes are joined by the
+// Chinese remainder theorem, since taking one at a time is slow for long coefficients.
+fn gcd_modulo(primes: [Divisor], a: [Integer], b: [Integer], weight: Integer) -> List<Integer>? {
+  decreases primes.size
+
+  if primes.size < 2 {
+    prime = primes.first() else panic("there's at least one")
+    top = residue(a.last() else panic("the polynomial isn't zero"), prime)
+    if top == 0 { return none }
+    scale = prime.mul_mod(top, residues.inverse(prime, residue(weight, prime)))
+    monic = residues.gcd(prime, reduced(a, prime), reduced(b, prime))
+    return monic.map(digit => Integer.from_i128(prime.mul_mod(digit, scale)))
+  }
+
+  halves = [primes[..primes.size / 2], primes[primes.size / 2..]]
+  moduli = halves.map(half => product(half))
+  var shares = List<List<Integer>>()
+  for at, half in halves {
+    (own, other) = (moduli[at], moduli[1 - at])
+    (low_a, low_b) = (a.map(n => remainder(n, own)), b.map(n => remainder(n, own)))
+    image = try gcd_modulo(half, low_a, low_b, remainder(weight.mul(other), own))
+    shares.push(image.map(n => n.mul(other)))
+  }
+
+  // Modulo a few primes, the two sides share more than they really do.
+  if shares[0].size != shares[1].size { return none }
+  List.filled_by(shares[0].size, at => shares[0][at].add(shares[1][at]))
+}
+
+fn product(primes: [Divisor]) -> Integer {
+  decreases primes.size
+
+  match primes {
+    [] => Integer.from_int(1)
+    [prime] => Integer.from_i128(prime.value)
+    else => product(primes[..primes.size / 2]).mul(product(primes[primes.size / 2..]))
+  }
+}
+
+fn remainder(n: Integer, modulus: Integer) -> Integer {
+  (n.div_rem_floor(modulus) else panic("a product of primes isn't 0")).remainder
 }
 
 fn reduced(f: [Integer], prime: Divisor) -> List<u64> {
