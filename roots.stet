@@ -23,7 +23,9 @@ pub fn Polynomial.roots(self, prime: Prime, precision: Position) -> List<Root> f
 
   (distinct, powers) = @without_repeats()
   starts = distinct.single_out_roots(prime).map(cluster => cluster.start())
-  starts.map(start => lift_in_factor(powers, start, max(precision, start.precision)))
+
+  // The last root reaches furthest to the right, so if it's too long, no other is lifted in vain.
+  starts.reversed().map(start => lift_in_factor(powers, start, precision)).reversed()
 }
 
 data Power { factor: Polynomial, exponent: Size }
@@ -68,8 +70,9 @@ fn Coefficient.to_integer(self) -> Integer? {
 
 // The start singles out one root, so only one factor has a root that ends in its digits.
 fn lift_in_factor(powers: [Power], start: Padic, precision: Position) -> Root fails Problem {
+  wanted = max(precision, start.precision)
   for power in powers {
-    value = power.factor.lift_root(start, precision) catch :no_root { continue }
+    value = power.factor.lift_root(start, wanted) catch :no_root { continue }
     return Root { value, multiplicity: power.exponent }
   }
 

@@ -1,7 +1,7 @@
 // Tries each operation at the ends of the range of positions. The exact model can't hold such
 // numbers, so the answers are compared with those for the same digits near the point.
 import big { Integer }
-import padic { Coefficient, Padic, Polynomial, Prime, max_position }
+import padic { Coefficient, Padic, Polynomial, Prime, Root, max_position }
 
 const far: [Int; 7] = [
   -max_position,
@@ -147,4 +147,57 @@ test "a root is lifted up to the last position, even if it's all zeros that far"
   expect Polynomial([:padic(x), :padic(value("1", -1))]).lift_root(value("0"), max_position)
     == value("", max_position)
   expect Polynomial([:padic(x.neg()), :int(5)]).lift_root(value("0"), max_position) == moved(x, -1)
+}
+
+// Lists of roots
+
+fn roots_of(coefficients: List<Coefficient>, precision: Int) -> List<Padic> {
+  Polynomial(coefficients).roots(Prime(5), precision).map(root => root.value)
+}
+
+test "a far root is listed, in its place among the others" {
+  i = far[each(0..far.size)]
+  (root, two) = (value("4321", i), value("0002"))
+  expect roots_of([:padic(root.neg()), :int(1)], max_position) == [root]
+  expect roots_of([:padic(root.neg()), :int(1)], -max_position) == [value("", -max_position)]
+
+  // This is x^2 (x - root) (x - 2).
+  f = Polynomial([:int(0), :int(0), :padic(root.mul(two)), :padic(root.add(two).neg()), :int(1)])
+  simple = if i >= 0 { [root, two] } else { [two, root] }
+  found = f.roots(Prime(5), max_position)
+  expect found[0] == Root { value: value("", max_position), multiplicity: 2 }
+  expect found[1..] == simple.map(x => Root { value: x, multiplicity: 1 })
+
+  shortest = f.roots(Prime(5), -max_position).map(each => each.value)
+  expect shortest == [value("", max(i, 0) + 1)] + simple.map(x => x.truncate(x.valuation + 1))
+}
+
+test "so are far square roots, and far roots in an extension aren't" {
+  x = value("4321", far[each(0..far.size)])
+  expected: List<Padic> = if x.valuation % 2 == 0 { [x.sqrt(), x.sqrt().neg()] } else { [] }
+  expect roots_of([:padic(x.neg()), :int(0), :int(1)], max_position) == expected
+}
+
+test "a list is refused if a root, or a digit that singles it out, is out of range" {
+  low = Coefficient.padic(value("1", -max_position))
+  high = Coefficient.padic(value("1", max_position - 1))
+  expect roots_of([low, each(Coefficient.int(5), high)], 3) fails :out_of_range
+  expect roots_of([:int(1), low, high], 3) fails :out_of_range
+  expect roots_of([:padic(value("", -max_position)), :int(5)], 3) fails :out_of_range
+
+  // A root beyond the last position is all zeros, until it has to be told from 0.
+  expect roots_of([high, low], max_position) == [value("", max_position)]
+  expect roots_of([:int(0), high, low], 3) fails :out_of_range
+  expect roots_of([:int(0), high, :int(-1)], 3)
+    == [value("", max_position), value("1", max_position - 1)]
+}
+
+test "a list counts only the significant digits that it would hold" {
+  expect roots_of([:int(-1), :int(0), :int(1)], padic.max_digits + 1) fails :out_of_range
+  expect roots_of([:int(1), :int(-2), :int(1)], max_position) fails :out_of_range
+  expect roots_of([:int(-2), :int(0), :int(1)], max_position).is_empty()
+  expect roots_of([:int(0), :int(-2), :int(0), :int(1)], max_position) == [value("", max_position)]
+
+  // The root 1/5 has a digit too many, so the root 1 mustn't be worked out first.
+  expect roots_of([:int(1), :int(-6), :int(5)], padic.max_digits) fails :out_of_range
 }
