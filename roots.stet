@@ -175,16 +175,35 @@ fn Polynomial.narrowed(self, take cluster: Cluster, scale: Scale) -> Cluster fai
 // lowest valuation of x at which the last term isn't below all the others. No p-adic root has a
 // lower one. It returns none if there's no other term.
 fn first_crossing(valuations: [Position?]) -> Int? {
+  claim every point: Int {
+    (result is some(found) and found <= point) == is_crossed(valuations, valuations.size - 1, point)
+  }
+
   degree = valuations.size - 1
   top = valuations[degree] else panic("the top coefficient isn't zero")
   var first: Int? = none
   for power in 0..degree {
+    invariant every point: Int {
+      (first is some(found) and found <= point) == is_crossed(valuations, power, point)
+    }
+
     valuation = valuations[power] else continue
     crossing = (valuation - top).ceil_div(degree - power)
     first = min(first else crossing, crossing)
   }
 
   first
+}
+
+// Whether one of the first `count` terms is as low as the last, where x has the valuation `point`.
+spec fn is_crossed(valuations: [Position?], count: Int, point: Int) -> Bool {
+  require count < valuations.size
+
+  any power in 0..count {
+    valuations[power] is some(valuation)
+      and valuations.last() is some(some(top))
+      and valuation + power * point <= top + (valuations.size - 1) * point
+  }
 }
 
 // Returns the scaled polynomial's coefficients in powers of x - center, up to that of `last`. They
