@@ -43,9 +43,19 @@ fn show_cube_roots_of_one(seven: Prime) {
   }
 }
 
+// This is (x - 1)^2 (x^2 - 2) (7x - 1). Trying each last digit would only find two of its roots.
+fn show_all_roots(seven: Prime) {
+  for root in Polynomial.of_ints([2, -18, 29, -5, -15, 7]).roots(seven, precision: 12) {
+    Console.print(
+      "(x - 1)^2 (x^2 - 2) (7x - 1) = 0 at {root.value}, multiplicity {root.multiplicity}"
+    )
+  }
+}
+
 fn main() {
   seven = Prime(7)
   show_arithmetic(seven)
   show_square_roots(seven)
   show_cube_roots_of_one(seven)
+  show_all_roots(seven)
 }
