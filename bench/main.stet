@@ -18,6 +18,7 @@ fn time_operations(digits: Size) {
     bench.time("div", pairs, ((a, b)) => a.div(b))
     bench.time("sqrt", squares, a => a.sqrt())
     bench.time("lift a cubic's root", starts, start => cubic.lift_root(start, digits))
+    bench.time("list a cubic's roots", starts, start => cubic.roots(start.prime, digits))
     bench.time("text", pairs, ((a, _)) => "{a}")
     bench.time("to_fraction", fractions, a => a.to_fraction())
   })
