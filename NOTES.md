@@ -24,6 +24,7 @@ None.
 - A listed root has the precision asked for. It has less where p-adic coefficients determine no more, as in a lift. It has just enough more to single it out from every other root, even in an extension, so a simple one works as a lift's start.
 - With only integer coefficients, a list is `root_unclear` just for the zero polynomial. Exact zeros at the top are ignored.
 - With p-adic coefficients, a list is `root_unclear` unless one list is right for every way of filling in their digits, and there's no partial list. So it's refused if the top coefficient's known digits are all zero, and the only repeated root that it can hold is a 0 that comes from exact zeros at the bottom.
+- A list is also `root_unclear` if the coefficients determine too few of a root's digits to single it out. In base 3, x^3 + x + c with c = `...` always has one 3-adic root, but no known digit parts it from the two in an extension.
 - A list is `out_of_range` if any root in it would be, with the digits that single it out. A coefficient in another prime panics, as in a lift.
 - A fraction is small if its numerator and denominator are below 2^63 in size, unless the caller gives another limit, and it's short enough that no other fraction that short matches too.
 - A value whose known digits are all zero matches the fraction 0.

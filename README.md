@@ -63,7 +63,9 @@ A word holds as many digits as fit in 63 bits, which is 22 in base 7. Long value
 | 1,000,000 | 90 µs | 13 ms | 24 ms | 29 ms | 51 ms | 3 ms |
 | 100,000,000 | 23 ms | 1.5 s | 5 s | 6 s | 11 s | 0.8 s |
 
-The last row takes 1 GB of memory. A lift converts each `:integer` coefficient again at every step, so pass a very long one as `:padic`. To measure your own machine, build with `stet build bench/main.stet -o tmp/bench`, and run `tmp/bench 20 1000 1000000`.
+The last row takes 1 GB of memory. A lift, or a search for roots, converts each `:integer` coefficient again at every step, so pass a very long one as `:padic`. To measure your own machine, build with `stet build bench/main.stet -o tmp/bench`, and run `tmp/bench 20 1000 1000000`.
+
+`roots` takes about as long as lifting each root that it lists, however far from the point they are. In the largest base, 50 roots of a polynomial of degree 50 take 20 ms to 100 digits. The search grows with the square of the degree, and takes 0.4 s there at degree 1,000. Very long `:integer` coefficients cost more if roots are repeated or very close: about a second at 100,000 digits, and up to 20 s or so at a million.
 
 ## What's proved
 These hold for every call that returns. laws.stet states the main rules, in terms that meaning.stet defines.
@@ -85,6 +87,8 @@ A *short* value has at most 159 words of significant digits. That's 10,017 digit
 
 **Fractions.** At any length, a fraction that `to_fraction` returns has every known digit and is within the limit. So is one from `to_big_fraction`, whose digits are proved if the value is short or the denominator fits in 159 words. That's because each is checked on every call, by expanding it again, and none is returned if it fails. The search for it is only tested.
 
+**Lists of roots.** Just one step is proved: the search skips a valuation exactly when the top one of the terms that it's comparing is lower there than all the rest. The lists themselves are only tested.
+
 **Guards.** No index, sum, shift or division in core/ can panic. It has a few explicit panics, such as for a transform of over 2^36 words.
 
 The proofs about `not_a_square` and a square root's digits assume that the base is a prime. That `Prime` accepts exactly the primes is only tested. All the proofs assume the claims of Stet's own `big` and standard library.
@@ -93,6 +97,7 @@ The proofs about `not_a_square` and a square root's digits assume that the base 
 - **The digits of long results.** Products and quotients are compared with big integers on each side of every change of method, and products of drawn sizes with long multiplication. test/million_digits.stet checks a million digits. test/optimized.sh runs that and the tests again on optimized code, which uses the processor's vector instructions.
 - **That no more digits are determined than are returned.** The tests fill in the inputs' unknown digits in several ways, and expect the exact answers to differ in the very next digit.
 - **All of lifting.** It's tried on drawn polynomials whose roots are fractions, irrational, close, repeated or in an extension. With p-adic coefficients, the verdict and the digits have to be those that several ways of filling them in share. Roots, starts and terms at the last positions have to give the same answers as near the point.
+- **That a list has every root once, with the right digits and multiplicity.** It's tried on drawn polynomials of those same kinds, and compared with a search of every digit in small bases. With p-adic coefficients, each one's next few digits are filled in in every way, in bases 2 and 3, and there has to be a list exactly when all of those have the same one. For x^2 - a, it's compared with `sqrt`. test/large_lists.stet checks degree 50 in the largest base, and a million digits.
 - **Which square root is returned,** and that a small fraction is found whenever there is one, in its lowest terms. Both are compared with a search in a few small bases.
 - **Writing and reading text.** So the digits that `digit` returns are proved, and printing the same ones is tested.
 - **That nothing outside core/ panics,** including at the last positions, and that every call ends.

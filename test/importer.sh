@@ -1,6 +1,9 @@
 #!/bin/sh
 # A program that imports this package proves its `proved require` clauses again, from just the code
 # that it uses, and that can fail where the package's own proof passes. This tries README's example.
+#
+# It takes about a minute with an empty cache, and seconds otherwise. The owner has asked for it to
+# run with the other tests, so it isn't in slow/.
 set -eu
 
 package=$PWD

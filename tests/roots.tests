@@ -83,6 +83,7 @@ test listed_from_text {
   "5, ...0, 1", 5, 3        => ""
   "5, ..., 1", 5, 3         => "unclear"
   "...00, 5, 0, 1", 5, 3    => "...0"
+  "..., 1, 0, 1", 3, 3      => "unclear"
   "...34, 8, -3, 1", 5, 3   => "...1"
 }
 
