@@ -1,7 +1,7 @@
 # Notes
 
 ## Open questions about the spec
-None.
+- Is it all right that a polynomial's value sometimes has less precision than the value that was put in? The ticket asks for the same precision, but the inputs don't always determine that many digits, and then rule 1 comes first. In base 5, x^2 at `...012.3` is `...20.24`, since the digit before those depends on one that isn't known. In base 7, x + c with c = `...12` is `...15` at `...0003`. The other way to keep rule 1 would be to refuse such calls, but then some roots couldn't be put back in.
 
 ## Rules that must always hold
 1. I'm never shown a digit that my inputs don't determine.
@@ -12,6 +12,7 @@ None.
 6. A fraction that I'm shown matches every known digit.
 7. No root is missing from a list that I'm given, none is there twice, and nothing else is there.
 8. Every digit and multiplicity in that list is right, whatever my coefficients' unknown digits are.
+9. When I put a root that I was given back into its polynomial, the answer's known digits are all zero.
 
 ## Other rules
 - No value is exact. An integer has only the digits that were asked for, so 0 can't be told from a high power of the prime. Only a polynomial's integer coefficients are exact.
@@ -26,6 +27,9 @@ None.
 - With p-adic coefficients, a list is `root_unclear` unless one list is right for every way of filling in their digits, and there's no partial list. So it's refused if the top coefficient's known digits are all zero, and the only repeated root that it can hold is a 0 that comes from exact zeros at the bottom.
 - A list is also `root_unclear` if the coefficients determine too few of a root's digits to single it out. In base 3, x^3 + x + c with c = `...` always has one 3-adic root, but no known digit parts it from the two in an extension.
 - A list is `out_of_range` if any root in it would be, with the digits that single it out. A coefficient in another prime panics, as in a lift.
+- A polynomial's value has the prime and the precision of the value that was put in. Digits further left are dropped, even if they're determined, so rule 2 doesn't cover it. Where the inputs determine fewer digits, it has just those. That takes a p-adic coefficient, or a value that has digits after the point or a negative precision.
+- A constant polynomial's value is that constant, and the zero polynomial's is all zeros. Exact zeros at the top are ignored, and a coefficient in another prime panics, as in a lift.
+- A polynomial's value is `out_of_range` only if the answer is, however far away its terms are, and it counts just its significant digits. That includes an answer whose known digits would stop over 2^60 places to the right of the point, even at a root.
 - A fraction is small if its numerator and denominator are below 2^63 in size, unless the caller gives another limit, and it's short enough that no other fraction that short matches too.
 - A value whose known digits are all zero matches the fraction 0.
 - A value is written with a power, as in `...12 * 5^-7`, if it knows no digit to the left of the point or ends in more than 100 zeros. `parse` needs the leading `...` or `…`, and reads a fourth dot as the point, so `....12` is `...12 * p^-2`.
