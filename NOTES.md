@@ -1,7 +1,7 @@
 # Notes
 
 ## Open questions about the spec
-- Is it all right that a polynomial's value sometimes has less precision than the value that was put in? The ticket asks for the same precision, but the inputs don't always determine that many digits, and then rule 1 comes first. In base 5, x^2 at `...012.3` is `...20.24`, since the digit before those depends on one that isn't known. In base 7, x + c with c = `...12` is `...15` at `...0003`. The other way to keep rule 1 would be to refuse such calls, but then some roots couldn't be put back in.
+- Is it all right that a polynomial's value sometimes has less precision than the value that was put in? The ticket asks for the same precision, but the inputs don't always determine that many digits, and then rule 1 comes first. In base 5, x^2 at `...012.3` is `...12.34`, since the digit before those depends on one that isn't known. In base 7, x + c with c = `...12` is `...15` at `...0003`. The other way to keep rule 1 would be to refuse such calls, but then some roots couldn't be put back in.
 
 ## Rules that must always hold
 1. I'm never shown a digit that my inputs don't determine.

@@ -7,6 +7,7 @@
 pub module
 
 part digit_strings
+part evaluation
 part fractions
 part laws
 part meaning
