@@ -3,6 +3,12 @@
 // The answer has the precision of the value that's put in, unless the inputs determine fewer
 // digits. So its precision is settled first, and its digits are then worked out with zeros for all
 // the unknown ones.
+//
+// The numbers that the value stands for are a disc, on which the polynomial is g0 + g1 t + ..., as
+// in polynomials.stet. The terms after g0 can cancel for every t, as those of t^2 + t do in the
+// last binary digit, so their valuations don't settle the precision. But every value of a
+// polynomial of degree n is a sum of whole multiples of those at t = 0, 1, ..., n, so it's enough
+// to try them.
 part of padic
 
 // Returns the polynomial's value at `x`, up to x's precision, or as far as the inputs determine it
@@ -34,11 +40,49 @@ fn Polynomial.sum_of_terms(self, x: Padic, precision: Position) -> Padic fails P
   scale = Scale.at(x.valuation, @valuations(x.prime)) else return Padic.zero(x.prime, precision)
   if precision <= scale.term { return Padic.zero(x.prime, precision) }
 
-  // The scaled polynomial has no digits after the point, so it's known as far as the center is.
   center = x.moved_to(0)
-  working = Int(min(precision - scale.term, center.precision))
+  working = @determined_precision(center, scale, precision - scale.term)
   sum = @expanded(center, scale, 0, working)[0]
   sum.moved_to(checked_position(sum.valuation + scale.term))
+}
+
+// Returns how far the center's digits determine the scaled polynomial's value, up to `wanted`. That
+// has no digits after the point, so it's at least as far as the center is known. It's seldom much
+// further, though `wanted` may be, so the digits beyond are tried a few at a time.
+fn Polynomial.determined_precision(self, center: Padic, scale: Scale, wanted: i128) -> Position
+    fails Problem {
+  var determined = center.precision, extra = 1
+  while determined < wanted {
+    determined = @shared_precision(center, scale, extra)
+    if determined < center.precision + extra { break }
+    extra *= 2
+  }
+
+  Int(min(determined, wanted))
+}
+
+// Returns the lowest position at which two of the scaled polynomial's values on the center's disc
+// may differ, looking only `extra` places beyond the center's precision.
+fn Polynomial.shared_precision(self, center: Padic, scale: Scale, extra: Position) -> Position
+    fails Problem {
+  (known, degree) = (center.precision, @coefficients.size - 1)
+
+  // The term g[i] ends in i * known zeros, so the later ones can't reach these places.
+  last = if known == 0 { degree } else { min(degree, extra.ceil_div(known)) }
+  around = @expanded(center, scale, last, extra)
+  var terms = List.filled_by(last + 1, at => around[at].moved_left(at * known))
+  terms[0] = Padic.zero(center.prime, known + extra)
+  lowest = terms.map(term => term.valuation).min() else panic("there are terms")
+
+  var shared = known + extra
+  for t in 1..=last {
+    if shared == lowest { break }
+    var rest = copy terms
+    change = divide_by_linear(edit rest, Padic.from_int(center.prime, t, extra))
+    shared = min(shared, change.valuation)
+  }
+
+  shared
 }
 
 fn checked_position(position: i128) -> Position fails Problem {

@@ -17,34 +17,38 @@ fn evaluated(coefficients: Str, p: Int, x: Str) -> Text {
 }
 
 test evaluated {
-  "1, 0, 1", 7, "...0003"         => "...0013"
-  "1, -3, 2", 5, "...4444"        => "...0011"
-  "-1, 0, 0, 1", 7, "...203642"   => "...000000"
-  "-1, 0, 0, 1", 7, "...203542"   => "...346200"
-  "-17, 0, 1", 2, "...11101001"   => "...00000000"
-  "1, 1, 1", 2, "...0101"         => "...1111"
-  "6", 5, "...123"                => "...011"
-  "0", 5, "...123"                => "...000"
-  "3, 1", 5, "...000"             => "...003"
-  "...666665, 0, 1", 7, "...6213" => "...0000"
-  "...666665, 0, 1", 7, "...0003" => "...0010"
-  "1, 1", 5, "...012.3"           => "...013.3"
-  "-1, 5", 5, "...000.1"          => "...000"
-  "0, 0, 1", 37, "...1:2"         => "...4:4"
-  "1, 1, 0, 0", 5, "...012.3"     => "...013.3"
-  "6, 0, 0", 5, "...012.3"        => "...011"
-  "0, 0, 0", 5, "...012.3"        => "...000"
-  "...4321.1", 5, "...000"        => "...321.1"
-  "3, 1", 5, "... * 5^-2"         => "... * 5^-2"
+  "1, 0, 1", 7, "...0003"              => "...0013"
+  "1, -3, 2", 5, "...4444"             => "...0011"
+  "-1, 0, 0, 1", 7, "...203642"        => "...000000"
+  "-1, 0, 0, 1", 7, "...203542"        => "...346200"
+  "-17, 0, 1", 2, "...11101001"        => "...00000000"
+  "1, 1, 1", 2, "...0101"              => "...1111"
+  "6", 5, "...123"                     => "...011"
+  "0", 5, "...123"                     => "...000"
+  "3, 1", 5, "...000"                  => "...003"
+  "...666665, 0, 1", 7, "...6213"      => "...0000"
+  "...666665, 0, 1", 7, "...0003"      => "...0010"
+  "1, 1", 5, "...012.3"                => "...013.3"
+  "-1, 5", 5, "...000.1"               => "...000"
+  "0, 0, 1", 37, "...1:2"              => "...4:4"
+  "1, 1, 0, 0", 5, "...012.3"          => "...013.3"
+  "6, 0, 0", 5, "...012.3"             => "...011"
+  "0, 0, 0", 5, "...012.3"             => "...000"
+  "...4321.1", 5, "...000"             => "...321.1"
+  "3, 1", 5, "... * 5^-2"              => "... * 5^-2"
+
+  // The terms' unknown digits cancel. These are x^3 (5x - 1)^2 and, for x = t / 2, (t^4 + t^2) / 4.
+  "0, 0, 0, 1, -10, 25", 5, "...000.1" => "...000"
+  "0, 0, 1, 0, 4", 2, "... * 2^-1"     => "... * 2^-1"
 
   // The inputs don't determine as many digits as x has.
-  "0, 0, 1", 5, "...012.3"        => "...12.34"
-  "0, 0, 1", 5, "... * 5^-2"      => "... * 5^-4"
-  "...12, 1", 7, "...0003"        => "...15"
-  "...12", 7, "...0003"           => "...12"
-  "1, ...12", 7, "...0010"        => "...121"
-  "1, 1, ...00", 7, "...0003"     => "...04"
-  "0, ...0000.1", 7, "...0003"    => "...000.3"
+  "0, 0, 1", 5, "...012.3"             => "...12.34"
+  "0, 0, 1", 5, "... * 5^-2"           => "... * 5^-4"
+  "...12, 1", 7, "...0003"             => "...15"
+  "...12", 7, "...0003"                => "...12"
+  "1, ...12", 7, "...0010"             => "...121"
+  "1, 1, ...00", 7, "...0003"          => "...04"
+  "0, ...0000.1", 7, "...0003"         => "...000.3"
 }
 
 expect "{Polynomial([]).value_at(Padic.parse(Prime(5), "...123"))}" == "...000"
