@@ -201,3 +201,61 @@ test "a list counts only the significant digits that it would hold" {
   // The root 1/5 has a digit too many, so the root 1 mustn't be worked out first.
   expect roots_of([:int(1), :int(-6), :int(5)], padic.max_digits) fails :out_of_range
 }
+
+// A polynomial's value
+
+fn value_at(coefficients: List<Coefficient>, x: Padic) -> Padic? {
+  in_range(() => Polynomial(coefficients).value_at(x))
+}
+
+test "a far term is refused only if the answer is out of range" {
+  (c, x) = (value(each("", "013")), value(each("", "4321")))
+  degree = each(1, 2, 5)
+  for i in far {
+    for j in far {
+      (far_c, far_x) = (try moved(c, j), try moved(x, i))
+      found = value_at(List.filled(degree, Coefficient.int(0)) + [:padic(far_c), :int(0)], far_x)
+      (term, places) = (c.mul(x.pow(degree)), j + i * degree)
+      kept = (far_x.precision - places).clamp(-max_position, max_position)
+      if term.valuation + places >= far_x.precision {
+        expect found == value("", far_x.precision)
+      } else {
+        expect found == moved(term.truncate(kept), places)
+      }
+    }
+  }
+}
+
+test "terms may be further away than an Int can count" {
+  f = List.filled(30, Coefficient.int(0)) + [each(Coefficient.int(1), :padic(value("12")))]
+  expect value_at(f, value("4321", max_position - 4)) == value("", max_position)
+  expect value_at(f, value(each("", "4321"), -max_position)) is none
+}
+
+test "a far root that's put back in gives only zeros, unless even those are out of range" {
+  i = far[each(0..far.size)]
+  (root, two) = (value("4321", i), value("0002"))
+  expect value_at([:padic(root.neg()), :int(1)], root) == value("", root.precision)
+
+  // This is (x - root) (x - 2), whose largest terms cancel.
+  f: List<Coefficient> = [:padic(root.mul(two)), :padic(root.add(two).neg()), :int(1)]
+  expect value_at(f, root) == moved(value("", 4), min(i, 2 * i))
+  expect value_at(f, two) == value("", 4 + min(i, 0))
+}
+
+test "a constant may be far from the other terms, on either side" {
+  (low, high) = (value("4321", -max_position), value("4321", max_position - 4))
+  expect value_at([:padic(low), :int(1)], each(high, value("12"))) == low
+  expect value_at([:padic(high), :int(1)], low) == low
+  expect value_at([:int(3), :int(1)], low) == low
+  expect value_at([:int(3), :padic(high)], value("0012")) == value("0003")
+  expect value_at([:int(3), :padic(low)], high) == value("3", 0).add(low.mul(high))
+}
+
+test "a value counts only the significant digits that it would hold" {
+  x = value(each("", "1"), each(padic.max_digits + 1, max_position - 1))
+  expect value_at([:int(3)], x) is none and value_at([:int(3), :int(1)], x) is none
+  expect value_at([:int(0), :int(1)], x) == x
+  expect value_at([:int(0)], x) == value("", x.precision)
+  expect value_at([:int(3), :padic(value("", 2 - x.valuation))], x) == value("03")
+}
