@@ -42,8 +42,37 @@ fn Polynomial.sum_of_terms(self, x: Padic, precision: Position) -> Padic fails P
 
   center = x.moved_to(0)
   working = @determined_precision(center, scale, precision - scale.term)
-  sum = @expanded(center, scale, 0, working)[0]
+  sum = @scaled_value(center.with_precision(working), scale)
   sum.moved_to(checked_position(sum.valuation + scale.term))
+}
+
+// This is Horner's rule on blocks of terms, which share the low powers of x. A short coefficient is
+// cheap to multiply by, so degree n takes about 2 sqrt(n) long products, and not n.
+fn Polynomial.scaled_value(self, x: Padic, scale: Scale) -> Padic fails Problem {
+  block = @coefficients.size.isqrt()
+  var powers: List<Padic> = [Padic.from_int(x.prime, 1, x.precision)]
+  for at in 0..block { powers.push(powers[at].mul(x)) }
+
+  var sum = Padic.zero(x.prime, x.precision)
+  for power, coefficient in reverse @coefficients {
+    c = @scaled_coefficient(power, x.prime, scale, x.precision)
+    factor = powers[power % block]
+
+    // A negative integer's digits never end, so it's the opposite that's short.
+    sum = if coefficient.is_negative() {
+      sum.sub(c.neg().mul(factor))
+    } else {
+      sum.add(c.mul(factor))
+    }
+
+    if power > 0 and power % block == 0 { sum = sum.mul(powers[block]) }
+  }
+
+  sum
+}
+
+fn Coefficient.is_negative(self) -> Bool {
+  (self is :int(small) and small < 0) or (self is :integer(n) and n.negative)
 }
 
 // Returns how far the center's digits determine the scaled polynomial's value, up to `wanted`. That

@@ -11,6 +11,7 @@ fn time_operations(digits: Size) {
   fractions = timing.inputs([Padic.from_fraction(seven, 355, 113, digits)])
   starts = timing.inputs([Padic.from_int(seven, 5, 1)])
   cubic = Polynomial.of_ints([-1, -1, 0, 1])
+  degree_50 = Polynomial.of_ints(List.filled_by(51, power => power % 19 - 9))
 
   report = timing.run(timing.Options { time_per_case: 200ms, rounds: 5 }, (edit bench) => {
     bench.time("add", pairs, ((a, b)) => a.add(b))
@@ -19,6 +20,7 @@ fn time_operations(digits: Size) {
     bench.time("sqrt", squares, a => a.sqrt())
     bench.time("lift a cubic's root", starts, start => cubic.lift_root(start, digits))
     bench.time("list a cubic's roots", starts, start => cubic.roots(start.prime, digits))
+    bench.time("value at degree 50", pairs, ((a, _)) => degree_50.value_at(a))
     bench.time("text", pairs, ((a, _)) => "{a}")
     bench.time("to_fraction", fractions, a => a.to_fraction())
   })
