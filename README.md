@@ -24,6 +24,9 @@ fn main() {
   root = cubic.lift_root(Padic.parse(seven, "...2"), precision: 12)
   Console.print("{root}")  // ...443426203642
 
+  // Putting the root back in checks it.
+  Console.print("{cubic.value_at(root)}")  // ...000000000000
+
   // These are all the roots of (x - 1)^2 (7x - 1), which need no start.
   roots = Polynomial.of_ints([-1, 9, -15, 7]).roots(seven, precision: 4)
   Console.print("{roots.map(each => each.value)}")  // [...0001, ...0000.1]
@@ -50,6 +53,7 @@ The digit at position n is worth p^n. A value knows every digit below its `preci
 | `sqrt()` | Returns one root, whose `neg` is the other. It fails with `not_a_square` if the digits prove that there's none, and with `too_few_digits` if they don't settle it. `squareness()` only asks. |
 | `to_fraction(limit)` | Returns the small fraction that has all the known digits, or none. The limit is optional, and `to_big_fraction` takes a big one. A match can be chance, unless the value has many more digits than the fraction. |
 | `Polynomial.of_ints`, `Polynomial(…)` | Make a polynomial, constant first. The second takes p-adic coefficients too, as in `Polynomial([:padic(a.neg()), :int(0), :int(0), :int(1)])` for x^3 - a. |
+| `value_at(x)` | Returns the polynomial's value, with x's prime and precision. It has less precision only where the inputs determine no more, as they may if x has digits after the point or a coefficient is p-adic: in base 5, x^2 at `...012.3` is `...12.34`. At a root, its known digits are all zero. |
 | `lift_root(start, precision)` | Returns the root that ends in the start's digits, with fewer digits than you asked for if p-adic coefficients determine no more. It fails with `no_root` if there's none, and with `root_unclear` if the digits don't single out one simple root. |
 | `roots(prime, precision)` | Lists each p-adic root once, as a `Root` with a `value` and a `multiplicity`. Of two roots, the first has the smaller digit at the lowest position where they differ. A root has fewer digits than you asked for if p-adic coefficients determine no more, and more if it takes more to single it out, even from a root in an extension. It fails with `root_unclear` for the zero polynomial, and if the known digits of p-adic coefficients don't settle the list. |
 

@@ -43,6 +43,16 @@ fn show_cube_roots_of_one(seven: Prime) {
   }
 }
 
+// Puts a root back in, and then a guess that has only its last two digits right.
+fn check_cube_root_of_one(seven: Prime) {
+  polynomial = Polynomial.of_ints([-1, 0, 0, 1])
+  root = polynomial.lift_root(Padic.parse(seven, "...2"), precision: 6)
+  for x in [root, Padic.parse(seven, "...203542")] {
+    Console.print("      x = {x}")
+    Console.print("x^3 - 1 = {polynomial.value_at(x)}")
+  }
+}
+
 // This is (x - 1)^2 (x^2 - 2) (7x - 1). Trying each last digit would only find two of its roots.
 fn show_all_roots(seven: Prime) {
   for root in Polynomial.of_ints([2, -18, 29, -5, -15, 7]).roots(seven, precision: 12) {
@@ -57,5 +67,6 @@ fn main() {
   show_arithmetic(seven)
   show_square_roots(seven)
   show_cube_roots_of_one(seven)
+  check_cube_root_of_one(seven)
   show_all_roots(seven)
 }

@@ -16,6 +16,10 @@ test "the demo prints its tour" {
     "x^3 = 1 at ...000000000000000000000000000001",
     "x^3 = 1 at ...431432053116412125443426203642",
     "x^3 = 1 at ...235234613550254541223240463024",
+    "      x = ...203642",
+    "x^3 - 1 = ...000000",
+    "      x = ...203542",
+    "x^3 - 1 = ...346200",
     "(x - 1)^2 (x^2 - 2) (7x - 1) = 0 at ...000000000001, multiplicity 2",
     "(x - 1)^2 (x^2 - 2) (7x - 1) = 0 at ...266421216213, multiplicity 1",
     "(x - 1)^2 (x^2 - 2) (7x - 1) = 0 at ...400245450454, multiplicity 1",
