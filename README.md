@@ -71,6 +71,8 @@ The last row takes 1 GB of memory. A lift, or a search for roots, converts each 
 
 `roots` takes about as long as lifting each root that it lists, however far from the point they are. In the largest base, 50 roots of a polynomial of degree 50 take 20 ms to 100 digits. The search grows with the square of the degree, and takes 0.4 s there at degree 1,000. Very long `:integer` coefficients cost more if roots are repeated or very close: about a second at 100,000 digits, and up to 20 s or so at a million.
 
+`value_at` takes about 2√n long products at degree n, if the coefficients are small integers. At degree 50 and 100,000 digits, that's 12 ms in base 7 and 0.4 s in the largest base. With p-adic coefficients it takes one more for each.
+
 ## What's proved
 These hold for every call that returns. laws.stet states the main rules, in terms that meaning.stet defines.
 
@@ -102,6 +104,7 @@ The proofs about `not_a_square` and a square root's digits assume that the base 
 - **That no more digits are determined than are returned.** The tests fill in the inputs' unknown digits in several ways, and expect the exact answers to differ in the very next digit.
 - **All of lifting.** It's tried on drawn polynomials whose roots are fractions, irrational, close, repeated or in an extension. With p-adic coefficients, the verdict and the digits have to be those that several ways of filling them in share. Roots, starts and terms at the last positions have to give the same answers as near the point.
 - **That a list has every root once, with the right digits and multiplicity.** It's tried on drawn polynomials of those same kinds, and compared with a search of every digit in small bases. With p-adic coefficients, each one's next few digits are filled in in every way, in bases 2 and 3, and there has to be a list exactly when all of those have the same one. For x^2 - a, it's compared with `sqrt`. test/large_lists.stet checks degree 50 in the largest base, and a million digits.
+- **A polynomial's value, and its precision.** Drawn values and coefficients of every kind are compared with exact fractions, for several ways of filling in the unknown digits. If the answer has less precision than the value, two of those have to differ in the very next digit. Listed and lifted roots are put back in, and have to give zeros. Terms at the last positions have to give the same answers as near the point, and test/long_values.stet checks degree 50 at 100,000 digits.
 - **Which square root is returned,** and that a small fraction is found whenever there is one, in its lowest terms. Both are compared with a search in a few small bases.
 - **Writing and reading text.** So the digits that `digit` returns are proved, and printing the same ones is tested.
 - **That nothing outside core/ panics,** including at the last positions, and that every call ends.
