@@ -74,7 +74,7 @@ The last row takes 1 GB of memory. A lift, or a search for roots, converts each 
 `value_at` takes about 2√n long products at degree n, if the coefficients are small integers. At degree 50 and 100,000 digits, that's 12 ms in base 7 and 0.4 s in the largest base. With p-adic coefficients it takes one more for each.
 
 ## What's proved
-These hold for every call that returns. laws.stet states the main rules, in terms that meaning.stet defines.
+The proofs are about what a call returns or fails with, and don't rule out a panic or a call that never ends. The answers of `lift_root`, `roots` and `value_at` are only tested. laws.stet states the main rules, in terms that meaning.stet defines.
 
 A *short* value has at most 159 words of significant digits. That's 10,017 digits in base 2, 3,498 in base 7, and 159 in the largest bases. Longer ones are multiplied by transforms in floating point, and the proofs of digits stop there.
 
@@ -89,13 +89,11 @@ A *short* value has at most 159 words of significant digits. That's 10,017 digit
 
 **Divisors.** `div` fails with `zero_divisor` exactly when the divisor's known digits are all zero, and so does a negative power. Other divisions, and all multiplications, succeed if both sides' significant digits lie within 2^58 places of the point.
 
-**Square roots.** At any length, `not_a_square` is never the verdict if some square has the known digits. `too_few_digits` is the verdict exactly when those are all zero, or in base 2 are just ...1 or ...01 at an even valuation. In every other case `sqrt` returns a value, and if the input is short, that value's square has all of the input's digits.
+**Square roots.** At any length, `sqrt` never fails with `not_a_square` if some square has the known digits. It fails with `too_few_digits` exactly when those are all zero, or in base 2 are just ...1 or ...01 at an even valuation. It has no other failure. If the input is short, the result's square has all of the input's digits.
 
-**Fractions.** At any length, a fraction that `to_fraction` returns has every known digit and is within the limit. So is one from `to_big_fraction`, whose digits are proved if the value is short or the denominator fits in 159 words. That's because each is checked on every call, by expanding it again, and none is returned if it fails. The search for it is only tested.
+**Fractions.** A fraction that's returned is within the limit and has every known digit. Both are checked on every call, which returns none if the check fails. For `to_fraction`, the check is proved at any length. For `to_big_fraction`, its test of the digits is proved if the value is short or the denominator fits in 159 words. Finding the fraction is only tested.
 
-**Lists of roots.** Just one step is proved: the search skips a valuation exactly when the top one of the terms that it's comparing is lower there than all the rest. The lists themselves are only tested.
-
-**Guards.** No index, sum, shift or division in core/ can panic. It has a few explicit panics, such as for a transform of over 2^36 words.
+**Guards.** In core/, no index is out of range, no sum or shift overflows, and nothing is divided by zero. It can still panic on a check of its own, such as for a bad argument or a transform of over 2^36 words.
 
 The proofs about `not_a_square` and a square root's digits assume that the base is a prime. That `Prime` accepts exactly the primes is only tested. All the proofs assume the claims of Stet's own `big` and standard library.
 
@@ -107,7 +105,7 @@ The proofs about `not_a_square` and a square root's digits assume that the base 
 - **A polynomial's value, and its precision.** Drawn values and coefficients of every kind are compared with exact fractions, for several ways of filling in the unknown digits. If the answer has less precision than the value, two of those have to differ in the very next digit. Listed and lifted roots are put back in, and have to give zeros. Terms at the last positions have to give the same answers as near the point, and test/long_values.stet checks degree 50 at 100,000 digits.
 - **Which square root is returned,** and that a small fraction is found whenever there is one, in its lowest terms. Both are compared with a search in a few small bases.
 - **Writing and reading text.** So the digits that `digit` returns are proved, and printing the same ones is tested.
-- **That nothing outside core/ panics,** including at the last positions, and that every call ends.
+- **That no valid call panics,** including at the last positions, and that every call ends.
 
 ## What's checked at run time
 The proofs rely on these checks, each of which panics if it fails.
