@@ -1,7 +1,7 @@
 # Notes
 
 ## Open questions about the spec
-- Is it all right that a polynomial's value sometimes has less precision than the value that was put in? The ticket asks for the same precision, but the inputs don't always determine that many digits, and then rule 1 comes first. In base 5, x^2 at `...012.3` is `...12.34`, since the digit before those depends on one that isn't known. In base 7, x + c with c = `...12` is `...15` at `...0003`. The other way to keep rule 1 would be to refuse such calls, but then some roots couldn't be put back in.
+None.
 
 ## Rules that must always hold
 1. I'm never shown a digit that my inputs don't determine.
@@ -27,7 +27,7 @@
 - With p-adic coefficients, a list is `root_unclear` unless one list is right for every way of filling in their digits, and there's no partial list. So it's refused if the top coefficient's known digits are all zero, and the only repeated root that it can hold is a 0 that comes from exact zeros at the bottom.
 - A list is also `root_unclear` if the coefficients determine too few of a root's digits to single it out. In base 3, x^3 + x + c with c = `...` always has one 3-adic root, but no known digit parts it from the two in an extension.
 - A list is `out_of_range` if any root in it would be, with the digits that single it out. A coefficient in another prime panics, as in a lift.
-- A polynomial's value has the prime and the precision of the value that was put in. Digits further left are dropped, even if they're determined, so rule 2 doesn't cover it. Where the inputs determine fewer digits, it has just those. That takes a p-adic coefficient, or a value that has digits after the point or a negative precision.
+- A polynomial's value has the prime and the precision of the value that was put in. Digits further left are dropped, even if they're determined, so rule 2 doesn't cover it. Where the inputs determine fewer digits, it has just those, and isn't refused. That takes a p-adic coefficient, or a value that has digits after the point or a negative precision.
 - A constant polynomial's value is that constant, and the zero polynomial's is all zeros. Exact zeros at the top are ignored, and a coefficient in another prime panics, as in a lift.
 - A polynomial's value is `out_of_range` only if the answer is, however far away its terms are, and it counts just its significant digits. That includes an answer whose known digits would stop over 2^60 places to the right of the point, even at a root.
 - A fraction is small if its numerator and denominator are below 2^63 in size, unless the caller gives another limit, and it's short enough that no other fraction that short matches too.
