@@ -1,0 +1,38 @@
+// Gives repeated and close roots as long as a user has been promised, and stops a call that takes
+// more. The answers alone wouldn't show a search that works out far more digits than it needs.
+import padic { Coefficient, Padic, Polynomial, Prime, Problem }
+import tasks
+
+data Missed { call: Text, why: Text }
+
+const max_memory = 1 << 29
+
+fn check(call: Str, time: Duration, expected: Str, answer: fn() -> Text fails Problem) {
+  limits = tasks.Limits { cpu: :total(time), memory: max_memory }
+  found = tasks.isolated(limits: limits, () => answer() catch problem {
+    "{problem}"
+  }) catch tasks.StopReport(report) {
+    fail Missed { call, why: "{report}" }
+  }
+
+  if found != expected { fail Missed { call, why: "it gave {found.last_bytes(200)}" } }
+}
+
+fn listed(f: Polynomial, p: Int) -> Text fails Problem {
+  f.roots(Prime(p), 20).map(root => "{root.value} x{root.multiplicity}").join(", ")
+}
+
+// Returns x^degree - constant.
+fn binomial(degree: Size, constant: Int) -> Polynomial {
+  Polynomial.of_ints([-constant] + List.filled(degree - 1, 0) + [1])
+}
+
+fn check_roots_of_unity() {
+  one = Padic.from_int(Prime(4001), 1, 20)
+  check("x^4001 - 1", 10s, "{one} x1", () => listed(binomial(4001, 1), 4001))
+  check("x^2003 - 2", 10s, "", () => listed(binomial(2003, 2), 2003))
+  both = "...00000000000000000001 x1, ...11111111111111111111 x1"
+  check("x^4096 - 1", 10s, both, () => listed(binomial(4096, 1), 2))
+}
+
+fn main() { check_roots_of_unity() }
