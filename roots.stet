@@ -133,9 +133,10 @@ fn Polynomial.split(self, take cluster: Cluster, valuations: [Position?]) -> Lis
   }
 
   scale = Scale.at(cluster.point, valuations) else panic("the polynomial isn't zero")
-  position = cluster.center.precision
-  around = @expanded(cluster.center, scale, cluster.count, cluster.last_term + 1)
-  terms = List.filled_by(around.size, at => around[at].moved_left(at * position))
+
+  // No term is as much as `count` below the last, but the lowest may be nearly that far.
+  working = min(2 * max(cluster.last_term - cluster.count, 8), cluster.last_term) + 1
+  terms = @low_terms(cluster.center, scale, cluster.count, working)
   lowest = terms.map(term => term.valuation).min() else panic("there are terms")
 
   // The other roots have left, so this one needs no next digit, and that may not be known.
@@ -148,8 +149,30 @@ fn Polynomial.split(self, take cluster: Cluster, valuations: [Position?]) -> Lis
   residues.roots(word.Divisor(prime.radix.prime), reduction).map(((digit, count)) => {
     center = cluster.center.with_next_digit(digit)
     next = Cluster { center, point: cluster.point, count, last_term: lowest + count }
-    if count == cluster.count and not center.looks_zero() { @narrowed(next, scale) } else { next }
+
+    // Thousands of roots may share just their lowest digit, as those of x^p - 1 do.
+    is_close = count == cluster.count and not cluster.center.looks_zero()
+    if is_close { @narrowed(next, scale) } else { next }
   })
+}
+
+// Returns enough of the terms g0, g1, ..., g[last] on the center's disc to hold all the lowest,
+// with their lowest digit if it's known. It starts at the `working` precision, and only goes
+// further if it has to, since both the number of terms and their length grow with that.
+fn Polynomial.low_terms(
+  self,
+  center: Padic,
+  scale: Scale,
+  last: Size,
+  working: Position,
+) -> List<Padic> fails Problem {
+  position = center.precision
+  reached = if position == 0 { last } else { min(last, (working - 1) / position) }
+  around = @expanded(center, scale, reached, working)
+  terms = List.filled_by(around.size, at => around[at].moved_left(at * position))
+  if terms.any(term => term.valuation < working) { return terms }
+
+  @low_terms(center, scale, last, 2 * working)
 }
 
 // Roots that shared their last digit may share a million more. This takes a step of Newton's method
