@@ -1,5 +1,6 @@
 // Gives repeated and close roots as long as a user has been promised, and stops a call that takes
 // more. The answers alone wouldn't show a search that works out far more digits than it needs.
+import big { Integer }
 import padic { Coefficient, Padic, Polynomial, Prime, Problem }
 import tasks
 
@@ -35,4 +36,29 @@ fn check_roots_of_unity() {
   check("x^4096 - 1", 10s, both, () => listed(binomial(4096, 1), 2))
 }
 
-fn main() { check_roots_of_unity() }
+fn with_roots(roots: [Integer]) -> Polynomial {
+  var f: List<Integer> = [Integer.from_int(1)]
+  for root in roots {
+    f.insert(0, Integer.from_int(0))
+    for at in 0..f.size - 1 { f[at] = f[at].sub(f[at + 1].mul(root)) }
+  }
+
+  Polynomial(f.map(n => Coefficient.integer(n)))
+}
+
+fn check_close_roots() {
+  order = List.filled_by(50, at => at + 1).sorted_by(k => (k % 7, k / 7 % 7, k / 49))
+  roots = order.map(k => Integer.from_int(7).pow(2000).mul_int(k).add_int(1))
+  expected = List.filled_by(50, at => {
+    precision = if order[at] is 1 | 50 { 2003 } else { 2002 }
+    "{Padic.from_integer(Prime(7), roots[at], precision)} x1"
+  })
+
+  f = with_roots(roots)
+  check("50 close roots", 10s, expected.join(", "), () => listed(f, 7))
+}
+
+fn main() {
+  check_roots_of_unity()
+  check_close_roots()
+}
