@@ -10,7 +10,13 @@ part of padic
 // An integer is exact, so it never limits how far a root can be lifted.
 pub type Coefficient = int(Int) | integer(Integer) | padic(Padic)
 
-pub type Polynomial { coefficients: List<Coefficient> }
+pub type Polynomial {
+  coefficients: List<Coefficient>,
+
+  // All the digits of each big integer, without its sign. This is empty until `converted` fills it
+  // in, for the base of one call.
+  magnitudes: List<Padic?> = [],
+}
 
 // The constant comes first, so [-2, 0, 1] is x^2 - 2.
 pub fn Polynomial.new(take coefficients: List<Coefficient>) -> Polynomial {
@@ -28,6 +34,14 @@ pub fn Polynomial.lift_root(self, start: Padic, precision: Position) -> Padic fa
   // As a `require`, this would draw a warning in every program that calls it.
   if not @is_in_base(start.prime) { panic("a coefficient and the start have different primes") }
 
+  if @coefficients.any(each => each is :integer(_)) {
+    @converted(start.prime).lift(start, precision)
+  } else {
+    @lift(start, precision)
+  }
+}
+
+fn Polynomial.lift(self, start: Padic, precision: Position) -> Padic fails Problem {
   disc = @isolate(start)
   if not start.looks_zero() { return @refine(disc, start, precision) }
 
@@ -207,8 +221,30 @@ fn divide_by_linear(edit coefficients: List<Padic>, center: Padic) -> Padic fail
   coefficients.remove(0)
 }
 
+// Writing a big integer in the base takes as long as many products, so a call that reads each
+// coefficient again and again does this first.
+fn Polynomial.converted(take self, prime: Prime) -> Polynomial {
+  magnitudes = @coefficients.map(each => {
+    if each is :integer(n) and not n.is_zero() { some(whole_magnitude(prime, n)) } else { none }
+  })
+
+  Polynomial { ..self, magnitudes }
+}
+
 fn Polynomial.valuations(self, prime: Prime) -> List<Position?> {
-  @coefficients.map(each => each.valuation(prime))
+  List.filled_by(@coefficients.size, power => match @magnitudes.get(power) {
+    some(some(magnitude)) => some(magnitude.valuation)
+    else => @coefficients[power].valuation(prime)
+  })
+}
+
+fn Polynomial.digits_below(self, power: Size, prime: Prime, precision: Position) -> Padic
+    fails Problem {
+  coefficient = @coefficients[power]
+  some(some(magnitude)) =
+    @magnitudes.get(power) else return coefficient.digits_below(prime, precision)
+  digits = magnitude.with_precision(precision)
+  if coefficient.is_negative() { digits.neg() } else { digits }
 }
 
 fn Coefficient.is_exact_zero(self) -> Bool {
@@ -246,6 +282,6 @@ fn Polynomial.scaled_coefficient(
   end = working - shift
   if coefficient.is_exact_zero() or end < -max_position { return Padic.zero(prime, working) }
 
-  digits = coefficient.digits_below(prime, Int(min(end, max_position)))
+  digits = @digits_below(power, prime, Int(min(end, max_position)))
   digits.moved_to(Int(digits.valuation + shift))
 }

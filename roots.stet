@@ -21,19 +21,23 @@ pub data Root { value: Padic, multiplicity: Size }
 pub fn Polynomial.roots(self, prime: Prime, precision: Position) -> List<Root> fails Problem {
   if not @is_in_base(prime) { panic("a coefficient has a different prime") }
 
-  (distinct, powers) = @without_repeats()
+  (distinct, powers) = @without_repeats(prime)
   starts = distinct.single_out_roots(prime).map(cluster => cluster.start())
 
   // The last root reaches furthest to the right, so if it's too long, no other is lifted in vain.
   starts.reversed().map(start => lift_in_factor(powers, start, precision)).reversed()
 }
 
+// The digits that single out a root. Unless they're all zero, `slope` is the valuation there of the
+// scaled polynomial's derivative.
+data Start { digits: Padic, slope: Position }
+
 data Power { factor: Polynomial, exponent: Size }
 
 // Returns a polynomial that has each of the roots once, and the powers whose product has them as
 // often as this one does. With a p-adic coefficient, only 0 can be sure to be a repeated root, so
 // it's left to the search to refuse any other.
-fn Polynomial.without_repeats(self) -> (Polynomial, List<Power>) fails Problem {
+fn Polynomial.without_repeats(self, prime: Prime) -> (Polynomial, List<Power>) fails Problem {
   top = @coefficients.find_last_where(each => not each.is_exact_zero()) else fail :root_unclear
   zeros = @coefficients.find_where(each => not each.is_exact_zero()) else panic("the top isn't 0")
   var rest = Polynomial(@coefficients[zeros..top + 1]), powers = List<Power>()
@@ -43,21 +47,28 @@ fn Polynomial.without_repeats(self) -> (Polynomial, List<Power>) fails Problem {
 
   exact = rest.coefficients.filter_map(each => each.to_integer())
   if exact.size < rest.coefficients.size {
-    powers.push(Power { factor: rest, exponent: 1 })
+    powers.push(Power { factor: rest.converted(prime), exponent: 1 })
   } else {
     sorted = factors.by_multiplicity(exact)
     rest = of_integers(sorted.distinct)
     for each in sorted.factors {
-      powers.push(Power { factor: of_integers(each.coefficients), exponent: each.multiplicity })
+      powers.push(Power {
+        factor: of_integers(each.coefficients).converted(prime),
+        exponent: each.multiplicity,
+      })
     }
   }
 
   if zeros > 0 { rest.coefficients.insert(0, :int(0)) }
-  (rest, powers)
+  (rest.converted(prime), powers)
 }
 
 fn of_integers(coefficients: [Integer]) -> Polynomial {
-  Polynomial(coefficients.map(n => Coefficient.integer(n)))
+  Polynomial(coefficients.map(n => if n.to_int() is some(small) {
+    Coefficient.int(small)
+  } else {
+    :integer(n)
+  }))
 }
 
 fn Coefficient.to_integer(self) -> Integer? {
@@ -69,14 +80,33 @@ fn Coefficient.to_integer(self) -> Integer? {
 }
 
 // The start singles out one root, so only one factor has a root that ends in its digits.
-fn lift_in_factor(powers: [Power], start: Padic, precision: Position) -> Root fails Problem {
-  wanted = max(precision, start.precision)
+fn lift_in_factor(powers: [Power], start: Start, precision: Position) -> Root fails Problem {
+  wanted = max(precision, start.digits.precision)
   for power in powers {
-    value = power.factor.lift_root(start, wanted) catch :no_root { continue }
+    value = power.factor.lift_alone(start, wanted, powers.size == 1) catch :no_root { continue }
     return Root { value, multiplicity: power.exponent }
   }
 
   panic("each root belongs to a factor")
+}
+
+// This is `lift` for one of the factors. It doesn't look for a second root near the start, which
+// the search has ruled out, since that takes a term for each root that's close.
+fn Polynomial.lift_alone(self, start: Start, precision: Position, is_only_factor: Bool) -> Padic
+    fails Problem {
+  digits = start.digits
+  if digits.looks_zero() { return @lift(digits, precision) }
+
+  scale = Scale.at(digits.valuation, @valuations(digits.prime)) else panic("a factor isn't zero")
+  var slope = start.slope
+  if not is_only_factor {
+    center = digits.moved_to(0)
+    around = @expanded(center, scale, 1, start.slope + center.precision + 1)
+    slope = around[1].valuation
+    if around[0].valuation < slope + center.precision { fail :no_root }
+  }
+
+  @refine(Disc { scale, slope, margin: 1 }, digits, precision)
 }
 
 // Some roots that are closer to a disc than any others are. Those that are p-adic lie in it.
@@ -91,8 +121,9 @@ data Cluster {
   last_term: Position,
 }
 
-fn Cluster.start(self) -> Padic fails Problem {
-  @center.moved_to(checked_valuation(@point + @center.valuation, @center.significant_digits()))
+fn Cluster.start(self) -> Start fails Problem {
+  valuation = checked_valuation(@point + @center.valuation, @center.significant_digits())
+  Start { digits: @center.moved_to(valuation), slope: @last_term - @center.precision }
 }
 
 // Returns the widest disc that singles out each p-adic root, in order. The top coefficient can't be
@@ -164,15 +195,16 @@ fn Polynomial.low_terms(
   center: Padic,
   scale: Scale,
   last: Size,
-  working: Position,
+  take working: Position,
 ) -> List<Padic> fails Problem {
   position = center.precision
-  reached = if position == 0 { last } else { min(last, (working - 1) / position) }
-  around = @expanded(center, scale, reached, working)
-  terms = List.filled_by(around.size, at => around[at].moved_left(at * position))
-  if terms.any(term => term.valuation < working) { return terms }
-
-  @low_terms(center, scale, last, 2 * working)
+  loop {
+    reached = if position == 0 { last } else { min(last, (working - 1) / position) }
+    around = @expanded(center, scale, reached, working)
+    terms = List.filled_by(around.size, at => around[at].moved_left(at * position))
+    if terms.any(term => term.valuation < working) { return terms }
+    working *= 2
+  }
 }
 
 // Roots that shared their last digit may share a million more. This takes a step of Newton's method
