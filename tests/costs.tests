@@ -56,3 +56,12 @@ test "n close roots take no more work than n^2 products of their coefficients" (
   for _ in 0..rng.below(3) { roots.push(roots[rng.below(count)]) }
   expect_listed(3us * count * count * (count * words), p, roots)
 }
+
+test "they take no more than n times that if they part one at a time" (seed: u64) {
+  var rng = random.new(seed)
+  p = try rng.choice([2, 3, 7, 37])
+  (count, gap) = (rng.between(10, 14), 4 * word_of(p) + rng.below(3))
+  origin = exact(p * rng.between(-9, 9) + 1, try rng.choice([1, 11]))
+  roots = List.filled_by(count, k => origin.add(place(p, (k + 1) * gap)))
+  expect_listed(2us * count.pow(3) * (2 * count * count), p, roots)
+}
