@@ -121,6 +121,10 @@ data Cluster {
   last_term: Position,
 }
 
+// Returns the valuation of the coefficient of (x - center)^count, which is the same all over the
+// disc.
+fn Cluster.top_valuation(self) -> Int { @last_term - @count * @center.precision }
+
 fn Cluster.start(self) -> Start fails Problem {
   valuation = checked_valuation(@point + @center.valuation, @center.significant_digits())
   Start { digits: @center.moved_to(valuation), slope: @last_term - @center.precision }
@@ -207,23 +211,58 @@ fn Polynomial.low_terms(
   }
 }
 
-// Roots that shared their last digit may share a million more. This takes a step of Newton's method
-// toward their mean, which about doubles the digits, and keeps those that the roots do share.
+// Roots that shared their last digit may share a million more. This finds their mean to twice as
+// many digits, and keeps those that the roots do share.
 fn Polynomial.narrowed(self, take cluster: Cluster, scale: Scale) -> Cluster fails Problem {
   (position, count) = (cluster.center.precision, cluster.count)
+  mean = @mean(cluster, scale) else return cluster
   working = cluster.last_term + count * position
-  around = @expanded(cluster.center, scale, count, working)
-  slope = around[count].mul(Padic.from_int(cluster.center.prime, count, working))
-  step = around[count - 1].div(slope)
-
-  // If p divides the count, the mean can lie outside the disc.
-  if step.valuation < position { return cluster }
-
-  mean = cluster.center.with_precision(2 * position).sub(step)
   valuations = @expanded(mean, scale, count, working).map(each => some(each.valuation))
   shared = first_crossing(valuations) else panic("there are lower terms")
   last_term = cluster.last_term + count * (shared - position)
   Cluster { ..cluster, center: mean.with_precision(shared), last_term }
+}
+
+// The mean of n close roots is about where the derivative of order n - 1 is zero. This takes steps
+// of Newton's method toward that for as long as they shrink, since one costs far less than checking
+// it. It returns none if the mean lies outside the disc, as it can if p divides n.
+fn Polynomial.mean(self, cluster: Cluster, scale: Scale) -> Padic? fails Problem {
+  (prime, position) = (cluster.center.prime, cluster.center.precision)
+
+  // A step loses as many digits as its divisor has zeros.
+  working = 2 * position + cluster.top_valuation() + prime.radix.zeros_in(u64(cluster.count))
+  derivative = @scaled_derivative(cluster.count - 1, prime, scale, working)
+  var mean = cluster.center.with_precision(2 * position), settled = position
+  while settled < 2 * position {
+    var rest = copy derivative
+    guess = mean.with_precision(working)
+    value = divide_by_linear(edit rest, guess)
+    step = value.div(divide_by_linear(edit rest, guess))
+    if step.valuation < settled { break }
+    (mean, settled) = (mean.sub(step), step.valuation + 1)
+  }
+
+  if settled > position { mean } else { none }
+}
+
+// Returns the coefficients of a derivative of the scaled polynomial, over the order's factorial.
+fn Polynomial.scaled_derivative(
+  self,
+  order: Size,
+  prime: Prime,
+  scale: Scale,
+  working: Position,
+) -> List<Padic> fails Problem {
+  var out = List<Padic>(), binomial = Padic.from_int(prime, 1, working)
+  for power in order..@coefficients.size {
+    out.push(@scaled_coefficient(power, prime, scale, working).mul(binomial))
+
+    // No Int ends in 64 zeros, so these lose no significant digit.
+    binomial = binomial.mul(Padic.from_int(prime, power + 1, working + 64))
+      .div(Padic.from_int(prime, power + 1 - order, working + 64))
+  }
+
+  out
 }
 
 // Takes the valuations of a polynomial's coefficients, with none for an exact zero, and returns the
