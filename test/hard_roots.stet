@@ -1,7 +1,7 @@
 // Gives repeated and close roots as long as a user has been promised, and stops a call that takes
 // more. The answers alone wouldn't show a search that works out far more digits than it needs.
 import big { Integer }
-import padic { Coefficient, Padic, Polynomial, Prime, Problem }
+import padic { Coefficient, Padic, Polynomial, Prime, Problem, max_position }
 import tasks
 
 data Missed { call: Text, why: Text }
@@ -58,7 +58,23 @@ fn check_close_roots() {
   check("50 close roots", 10s, expected.join(", "), () => listed(f, 7))
 }
 
+fn check_far_coefficients() {
+  unclear = "{Problem.root_unclear}"
+  for precision in [max_position, 1_000_000_000] {
+    c = Coefficient.padic(Padic.zero(Prime(7), precision))
+    cubic = Polynomial([:int(2), :int(-3), c, :int(1)])
+    quartic = Polynomial([:int(4), :int(0), :int(-4), c, :int(1)])
+    check("a cubic with a far zero", 1s, unclear, () => listed(cubic, 7))
+    check("a quartic with a far zero", 1s, unclear, () => listed(quartic, 7))
+  }
+
+  digit = Padic.parse(Prime(7), "...1 * 7^1000000000001")
+  f = Polynomial([:int(2), :int(-3), :padic(digit), :int(1)])
+  check("a cubic with a far digit", 1s, "...66666666666666666665 x1", () => listed(f, 7))
+}
+
 fn main() {
   check_roots_of_unity()
   check_close_roots()
+  check_far_coefficients()
 }

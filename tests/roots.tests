@@ -87,6 +87,13 @@ test listed_from_text {
   "...34, 8, -3, 1", 5, 3   => "...1"
 }
 
+test "a far zero doesn't stop a list unless a p-adic root is repeated" {
+  zero = "... * 7^{padic.max_position}"
+  expect listed_from_text("6, -7, {zero}, 1", 7, 4) == "...0001, ...0002, ...6664"
+  expect listed_from_text("1, 0, 2, {zero}, 1", 7, 4) == ""
+  expect listed_from_text("2, -3, 0, 1", 7, 4) == "...0001 x2, ...6665"
+}
+
 test "a coefficient in another base is the caller's bug" {
   sim.allow_panics(1)
   f = Polynomial([:padic(Padic.from_int(Prime(5), 1, 3))])
