@@ -1,12 +1,13 @@
 // Draws polynomials whose roots are repeated or close, and limits the work that each call may take.
 // In a test, that's counted and not timed, so it's the same on every machine.
 import big { Integer }
-import padic { Padic, Polynomial, Prime, Problem, Root }
+import padic { Coefficient, Padic, Polynomial, Prime, Problem, Root, max_position }
 import random
 import tasks
 import ../core/plain { power }
 import ./model { Exact, exact, place }
-import ./polynomials { of_integers, with_roots }
+import ./polynomials { of_integers, random_factor, random_roots, with_roots }
+import ./root_model { product }
 
 fn within<T: Owned + Copy>(work: Duration, call: fn() -> T fails Problem) -> T {
   tasks.isolated(limits: tasks.Limits { cpu: :total(work) }, call) catch tasks.StopReport(report) {
@@ -64,4 +65,104 @@ test "they take no more than n times that if they part one at a time" (seed: u64
   origin = exact(p * rng.between(-9, 9) + 1, try rng.choice([1, 11]))
   roots = List.filled_by(count, k => origin.add(place(p, (k + 1) * gap)))
   expect_listed(2us * count.pow(3) * (2 * count * count), p, roots)
+}
+
+// Far coefficients
+
+// Returns f(x) f(-x), so that the odd powers are free for a far coefficient. Its roots are of every
+// kind but 0, and are often repeated.
+fn random_even(edit rng: random.Rng, p: Int) -> List<Integer> {
+  var f: List<Integer> = [Integer.from_int(1)]
+  while f.size == 1 {
+    for origin in random_roots(edit rng, p).first_items(2) {
+      factor = if rng.chance(0.5) {
+        with_roots([origin])
+      } else {
+        random_factor(edit rng, p, origin).coefficients
+      }
+
+      if factor[0].is_zero() { continue }
+      for _ in 0..rng.between(1, 3) { f = product(f, factor) }
+    }
+  }
+
+  product(f, List.filled_by(f.size, at => if at % 2 == 0 { f[at] } else { f[at].neg() }))
+}
+
+// Digits for the coefficient of an odd power, before they're moved.
+data Term { power: Size, digits: Text }
+
+fn random_terms(edit rng: random.Rng, p: Int, degree: Size, max_digits: Size) -> List<Term> {
+  List.filled_by(rng.between(1, 2), _ => Term {
+    power: 2 * rng.below(degree / 2) + 1,
+    digits: List.filled_by(rng.between(0, max_digits), _ => "{rng.below(p)}").join(""),
+  })
+}
+
+fn with_terms(f: [Integer], p: Int, terms: [Term], position: Int) -> Polynomial {
+  var coefficients = f.map(n => Coefficient.integer(n))
+  for term in terms {
+    coefficients[term.power] = :padic(Padic.parse(Prime(p), "...{term.digits} * {p}^{position}"))
+  }
+
+  Polynomial(coefficients)
+}
+
+type Answer = listed(List<Root>) | refused(Problem)
+
+fn short_list(f: Polynomial, p: Int) -> Answer {
+  within(1s, () => Answer.listed(f.roots(Prime(p), 20)) catch problem { Answer.refused(problem) })
+}
+
+test "far zeros quickly give the list that exact ones do, or are refused if it has a repeat" (
+  seed: u64,
+) {
+  var rng = random.new(seed)
+  p = try rng.choice([2, 3, 7])
+  f = random_even(edit rng, p)
+  zeros = random_terms(edit rng, p, f.size - 1, 0)
+  roots = of_integers(f).roots(Prime(p), 20)
+  expected: Answer = if roots.all(root => root.multiplicity == 1) {
+    :listed(roots)
+  } else {
+    :refused(:root_unclear)
+  }
+
+  for position in [3000, 1_000_000_000, max_position] {
+    expect short_list(with_terms(f, p, zeros, position), p) == expected
+  }
+}
+
+// What far digits do to the p-adic roots that would be repeated without them.
+type Repeats = absent | lost | parted | unsettled
+
+// Moving the digits by a multiple of a root's multiplicity only moves the place where it parts. So
+// the answer follows from that for near digits, which the search reads one by one.
+fn try_far_digits(edit rng: random.Rng, p: Int) -> Repeats {
+  f = random_even(edit rng, p)
+  terms = random_terms(edit rng, p, f.size - 1, 6)
+  near = rng.between(400, 500)
+  far = short_list(with_terms(f, p, terms, near + (27_720 << 44)), p)
+  answer = short_list(with_terms(f, p, terms, near), p)
+  exact_roots = of_integers(f).roots(Prime(p), 20)
+  simple = exact_roots.count(root => root.multiplicity == 1)
+  repeats: Repeats = match answer {
+    :refused(_) => :unsettled
+    :listed(roots) if roots.size > simple => :parted
+    :listed(_) => if simple < exact_roots.size { :lost } else { :absent }
+  }
+
+  expect far == if repeats == :parted { Answer.refused(:out_of_range) } else { answer }
+  repeats
+}
+
+test "far digits quickly give the list that near ones do, unless it's too long" (seed: u64) {
+  var rng = random.new(seed)
+  _ = try_far_digits(edit rng, try rng.choice([2, 3, 7]))
+}
+
+test "those draws reach each fate of a repeated root" {
+  var rng = random.new(1)
+  p = each(2, 3, 7)
+  expect Set.of(List.filled_by(60, _ => try_far_digits(edit rng, p))) == Set.of(Repeats.all)
 }
