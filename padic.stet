@@ -14,6 +14,7 @@ part meaning
 part polynomials
 part proofs/padic
 part proofs/square_roots
+part repeats
 part roots
 part square_roots
 

@@ -73,13 +73,7 @@ fn Polynomial.refine(self, disc: Disc, start: Padic, precision: Position) -> Pad
   if precision <= start.precision { return start.truncate(precision) }
 
   // A coefficient's first unknown digit changes its term, and the root by that over the slope.
-  var digits = precision - start.valuation
-  for power, coefficient in @coefficients {
-    :padic(x) = coefficient else continue
-    determined = x.precision + disc.scale.shift(power) - disc.slope
-    if determined < digits { digits = Int(determined) }
-  }
-
+  var digits = @known_precision(disc.scale, precision - start.valuation + disc.slope) - disc.slope
   if digits > max_digits { fail :out_of_range }
 
   // The precisions are found by halving the final one, so no step works out digits that the next
@@ -119,6 +113,18 @@ fn Scale.at(point: Int, valuations: [Position?]) -> Scale? {
 
 // Returns how many places to the left a coefficient moves.
 fn Scale.shift(self, power: Size) -> i128 { i128(power) * @point - @term }
+
+// Returns how far the scaled polynomial's coefficients are all known, up to `wanted`.
+fn Polynomial.known_precision(self, scale: Scale, wanted: Int) -> Int {
+  var known = wanted
+  for power, coefficient in @coefficients {
+    :padic(x) = coefficient else continue
+    determined = x.precision + scale.shift(power)
+    if determined < known { known = Int(determined) }
+  }
+
+  known
+}
 
 // What's known of a scaled polynomial on a disc that has exactly one of its roots.
 data Disc {

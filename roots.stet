@@ -119,6 +119,19 @@ data Cluster {
 
   // The valuation of the scaled polynomial's term g[count], which is below all the later ones.
   last_term: Position,
+
+  // Every other root differs from these at this position, or to the right of it.
+  parted_at: Position = 0,
+}
+
+// Takes each coefficient's valuation.
+fn Cluster.of_all(prime: Prime, valuations: [Position?]) -> Cluster {
+  Cluster {
+    center: Padic.zero(prime, 0),
+    point: min(first_crossing(valuations) else 0, -max_position),
+    count: valuations.size - 1,
+    last_term: 0,
+  }
 }
 
 // Returns the valuation of the coefficient of (x - center)^count, which is the same all over the
@@ -137,23 +150,42 @@ fn Polynomial.single_out_roots(self, prime: Prime) -> List<Cluster> fails Proble
   if @coefficients.last() is some(:padic(top)) and top.looks_zero() { fail :root_unclear }
 
   valuations = @valuations(prime)
-  everything = Cluster {
-    center: Padic.zero(prime, 0),
-    point: min(first_crossing(valuations) else 0, -max_position),
-    count: @coefficients.size - 1,
-    last_term: 0,
-  }
+  everything = Cluster.of_all(prime, valuations)
 
-  var singles = List<Cluster>(), pending: List<Cluster> = [everything]
-  while pending.pop() is some(cluster) {
-    match cluster.count {
-      0 => {}
-      1 => singles.push(cluster)
-      else => pending.append(@split(cluster, valuations).reversed())
+  // Roots that only far digits part are left for last, so that a refusal doesn't wait for them.
+  var exact_powers: List<Power>? = none
+  found = @search([everything], valuations, cluster => @fate_of_repeat(cluster, edit exact_powers))
+  for cluster in found {
+    if cluster.count > 1 and @fate_of_repeat(cluster, edit exact_powers) == :too_long {
+      fail :out_of_range
     }
   }
 
-  singles
+  @search(found, valuations, _ => none)
+}
+
+// Splits the clusters, in order, until each has one root or a known fate.
+fn Polynomial.search(
+  self,
+  take pending: List<Cluster>,
+  valuations: [Position?],
+  fate: fn(Cluster) -> Fate? fails Problem,
+) -> List<Cluster> fails Problem {
+  var found = List<Cluster>()
+  pending.reverse()
+  while pending.pop() is some(cluster) {
+    match cluster.count {
+      0 => {}
+      1 => found.push(cluster)
+      else => match fate(cluster) {
+        some(:lost) => {}
+        some(:parted | :too_long) => found.push(cluster)
+        none => pending.append(@split(cluster, valuations).reversed())
+      }
+    }
+  }
+
+  found
 }
 
 // Returns the smaller clusters that a cluster's p-adic roots lie in, in order.
@@ -183,7 +215,8 @@ fn Polynomial.split(self, take cluster: Cluster, valuations: [Position?]) -> Lis
   residues.trim(edit reduction)
   residues.roots(word.Divisor(prime.radix.prime), reduction).map(((digit, count)) => {
     center = cluster.center.with_next_digit(digit)
-    next = Cluster { center, point: cluster.point, count, last_term: lowest + count }
+    parted_at = if count == cluster.count { cluster.parted_at } else { cluster.center.precision }
+    next = Cluster { center, point: cluster.point, count, last_term: lowest + count, parted_at }
 
     // Thousands of roots may share just their lowest digit, as those of x^p - 1 do.
     is_close = count == cluster.count and not cluster.center.looks_zero()

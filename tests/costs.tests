@@ -89,7 +89,7 @@ fn random_even(edit rng: random.Rng, p: Int) -> List<Integer> {
   product(f, List.filled_by(f.size, at => if at % 2 == 0 { f[at] } else { f[at].neg() }))
 }
 
-// Digits for the coefficient of an odd power, before they're moved.
+// A coefficient's digits, before they're moved.
 data Term { power: Size, digits: Text }
 
 fn random_terms(edit rng: random.Rng, p: Int, degree: Size, max_digits: Size) -> List<Term> {
@@ -133,6 +133,12 @@ test "far zeros quickly give the list that exact ones do, or are refused if it h
   }
 }
 
+test "so do they beside two close roots that are repeated hundreds of times" {
+  f = with_roots(List.filled_by(400, at => exact(1 - at % 2 * 2)))
+  expect short_list(with_terms(f, 2, [Term { power: 1, digits: "" }], max_position), 2)
+    == :refused(:root_unclear)
+}
+
 // What far digits do to the p-adic roots that would be repeated without them.
 type Repeats = absent | lost | parted | unsettled
 
@@ -165,4 +171,12 @@ test "those draws reach each fate of a repeated root" {
   var rng = random.new(1)
   p = each(2, 3, 7)
   expect Set.of(List.filled_by(60, _ => try_far_digits(edit rng, p))) == Set.of(Repeats.all)
+}
+
+test "a refusal doesn't wait for other roots that part far away" {
+  // These terms part the double root at one of 1 and -1, and cancel at the other.
+  terms: List<Term> = [Term { power: 0, digits: "3" }, Term { power: 1, digits: each("3", "4") }]
+  sign = each(1, -1)
+  f = with_roots([0, 0, 1, 1, -1, -1].map(n => exact(n))).map(n => n.mul_int(sign))
+  expect short_list(with_terms(f, 7, terms, 1_000_000_000_000), 7) == :refused(:root_unclear)
 }
