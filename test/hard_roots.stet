@@ -73,8 +73,33 @@ fn check_far_coefficients() {
   check("a cubic with a far digit", 1s, "...66666666666666666665 x1", () => listed(f, 7))
 }
 
+fn check_long_starts() {
+  // This is (x^2 - 2)^25.
+  var f: List<Int> = [1]
+  for _ in 0..25 {
+    f = [0, 0] + f
+    for at in 0..f.size - 2 { f[at] -= 2 * f[at + 2] }
+  }
+
+  start = Padic.from_int(Prime(7), 2, 1_000_000).sqrt()
+  wrong = start.add(Padic.parse(Prime(7), "...1 * 7^999999"))
+  check("a long start", 5s, "{Problem.root_unclear}", () => doubled(f, start))
+  check("a long wrong start", 5s, "{Problem.no_root}", () => doubled(f, wrong))
+
+  f[0] -= 2
+  f[2] += 1
+  check("a long simple start", 120s, "2000000 ...21216213", () => doubled(f, start))
+}
+
+// Lifts to twice the start's precision, and returns the root's precision and its last digits.
+fn doubled(f: [Int], start: Padic) -> Text fails Problem {
+  root = Polynomial.of_ints(f).lift_root(start, 2 * start.precision)
+  "{root.precision} {root.truncate(8)}"
+}
+
 fn main() {
   check_roots_of_unity()
   check_close_roots()
   check_far_coefficients()
+  check_long_starts()
 }
