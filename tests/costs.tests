@@ -7,7 +7,7 @@ import tasks
 import ../core/plain { power }
 import ./model { Exact, exact, place }
 import ./polynomials { of_integers, random_factor, random_roots, with_roots }
-import ./root_model { product }
+import ./root_model { product, value_at }
 
 fn within<T: Owned + Copy>(work: Duration, call: fn() -> T fails Problem) -> T {
   tasks.isolated(limits: tasks.Limits { cpu: :total(work) }, call) catch tasks.StopReport(report) {
@@ -179,4 +179,45 @@ test "a refusal doesn't wait for other roots that part far away" {
   sign = each(1, -1)
   f = with_roots([0, 0, 1, 1, -1, -1].map(n => exact(n))).map(n => n.mul_int(sign))
   expect short_list(with_terms(f, 7, terms, 1_000_000_000_000), 7) == :refused(:root_unclear)
+}
+
+// Long starts
+
+fn refusal(work: Duration, f: Polynomial, start: Padic) -> Problem? {
+  within(work, () => {
+    _ = f.lift_root(start, start.precision + 1) catch problem { return some(problem) }
+    none
+  })
+}
+
+test "a long start takes a few products for each coefficient, however often its root is repeated" (
+  seed: u64,
+) {
+  var rng = random.new(seed)
+  p = try rng.choice([2, 3, 7])
+  (times, digits) = (rng.between(2, 25), 100 * word_of(p) + rng.below(50))
+  root = exact(p * rng.between(0, 3) + 1).mul(place(p, rng.between(-1, 1)))
+  both = [root, exact(0).sub(root)]
+  f = with_roots(List.filled_by(2 * times, at => both[at % 2]))
+
+  // The start is wrong from this position up, if it reaches that far.
+  wrong = digits - try rng.choice([0, 1, 2, digits / 2])
+  guess = root.add(place(p, wrong))
+  start = Padic.from_big_fraction(Prime(p), guess.top, guess.bottom, digits)
+  work = 2ms * f.size
+  expected: Problem = if wrong < digits { :no_root } else { :root_unclear }
+  expect refusal(work, of_integers(f), start) == expected
+
+  // A zero in place of the term in x rules a root out only if it's known beyond f's lowest digit.
+  lowest = times * value_at(with_roots(both), guess).valuation(p) - root.valuation(p)
+  for position in [lowest - 1, lowest, lowest + 1, max_position] {
+    inexact = with_terms(f, p, [Term { power: 1, digits: "" }], position)
+    expect refusal(work, inexact, start) == if position > lowest { expected } else { :root_unclear }
+  }
+
+  // A digit there decides the matter if it comes first.
+  for position in [lowest - 1, lowest + 1, max_position - 1] {
+    inexact = with_terms(f, p, [Term { power: 1, digits: "1" }], position)
+    expect refusal(work, inexact, start) == if position > lowest { expected } else { :no_root }
+  }
 }
