@@ -111,6 +111,10 @@ fn Scale.at(point: Int, valuations: [Position?]) -> Scale? {
   Scale { point, term: try lowest }
 }
 
+fn Polynomial.scale_at(self, start: Padic) -> Scale {
+  Scale.at(start.valuation, @valuations(start.prime)) else panic("the polynomial isn't zero")
+}
+
 // Returns how many places to the left a coefficient moves.
 fn Scale.shift(self, power: Size) -> i128 { i128(power) * @point - @term }
 
@@ -164,8 +168,15 @@ fn Polynomial.newton_step(self, disc: Disc, root: Padic, precision: Position) ->
 fn Polynomial.isolate(self, start: Padic) -> Disc fails Problem {
   scale = Scale.at(start.valuation, @valuations(start.prime)) else fail :root_unclear
   moved = start.moved_to(0)
-  var working = moved.precision + 1
+  var working = moved.precision + 1, may_factor = not start.looks_zero()
   loop {
+    // At a root that's repeated m times, m terms end in m times as many zeros as the start has
+    // digits.
+    if may_factor and @is_worth_factoring(start.prime, working / moved.precision * working) {
+      @refuse_by_parts(start, scale)
+      may_factor = false
+    }
+
     if @examine(moved, scale, working) is some(disc) { return disc }
     working *= 2
   }

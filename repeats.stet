@@ -6,16 +6,30 @@
 // caller wrote. So each part is cheap by itself, though their sum isn't.
 part of padic
 
-// With fewer words than this, it's quicker to work out more digits than to look for factors.
-const min_long_words = 32
+// Finding the exact part's factors costs about as much as working out a term of this many words,
+// and this many more for each word of the longest integer.
+const factoring_words = 256
+const factoring_words_per_word = 32
 
-fn Prime.is_long(self, digits: Size) -> Bool { @radix.words_for(digits) >= min_long_words }
+// `digits` is the total length of the terms that would otherwise be worked out next.
+fn Polynomial.is_worth_factoring(self, prime: Prime, digits: Int) -> Bool {
+  spare = digits / prime.radix.digits_per_word - factoring_words
+  spare >= 0 and not @coefficients.any(each => {
+    each is :integer(n) and n.magnitude.limbs.size > spare / factoring_words_per_word
+  })
+}
 
 // Returns the powers whose product is the exact part, apart from a constant.
 fn Polynomial.exact_powers(self, prime: Prime) -> List<Power> fails Problem {
-  exact = @coefficients.map(each => if each is :padic(_) { Coefficient.int(0) } else { each })
-  if exact.all(each => each.is_exact_zero()) { return [] }
-  Polynomial(exact).without_repeats(prime).1
+  exact = @exact_part()
+  if exact.coefficients.all(each => each.is_exact_zero()) { return [] }
+  exact.without_repeats(prime).1
+}
+
+fn Polynomial.exact_part(self) -> Polynomial {
+  coefficients =
+    @coefficients.map(each => if each is :padic(_) { Coefficient.int(0) } else { each })
+  Polynomial { coefficients, magnitudes: @magnitudes }
 }
 
 fn Polynomial.padic_part(self) -> Polynomial {
@@ -34,7 +48,10 @@ type Fate =
 fn Polynomial.fate_of_repeat(self, cluster: Cluster, edit powers: List<Power>?) -> Fate?
     fails Problem {
   (center, count, prime) = (cluster.center, cluster.count, cluster.center.prime)
-  if center.looks_zero() or not prime.is_long(count * cluster.last_term) { return none }
+  if center.looks_zero() { return none }
+
+  // To double the digits, the search works out each term a few times, at twice this length.
+  if not @is_worth_factoring(prime, 8 * count * cluster.last_term) { return none }
 
   // If the root is r, the polynomial at r + y is about top * y^count + constant, where the constant
   // is the p-adic part's value. The other terms have to be too small to reach its known digits.
@@ -50,7 +67,7 @@ fn Polynomial.fate_of_repeat(self, cluster: Cluster, edit powers: List<Power>?) 
   }
 
   // Every `count` places between the two terms only move y by one, so those are left out.
-  scale = Scale.at(cluster.point, @valuations(prime)) else panic("the polynomial isn't zero")
+  scale = @scale_at(start)
   distance = own_scale.term - scale.term
   constant = inexact.expanded(center, own_scale, 0, reach)[0].moved_left(Int(distance % count))
   top = @expanded(center, scale, count, cluster.top_valuation() + reach)[count]
@@ -70,4 +87,62 @@ fn Polynomial.fate_of_repeat(self, cluster: Cluster, edit powers: List<Power>?) 
 fn Polynomial.has_one_root(self, start: Padic) -> Bool fails Problem {
   _ = @isolate(start) catch :no_root | :root_unclear { return false }
   true
+}
+
+// The last of the lowest terms on a disc is g[power]. If its known digits are all zero, its true
+// valuation may be higher.
+data LowestTerm { valuation: i128, power: Size, is_known: Bool }
+
+// Fails as `isolate` would, if the exact part has a repeated root and the two parts' own terms show
+// that the start can't be lifted. Otherwise it leaves the start to `isolate`.
+fn Polynomial.refuse_by_parts(self, start: Padic, scale: Scale) fails Problem {
+  (center, prime) = (start.moved_to(0), start.prime)
+
+  // One word of the derivative is enough to show that most starts are far from any repeated root.
+  if not @expanded(center, scale, 1, prime.radix.digits_per_word)[1].looks_zero() { return }
+  powers = @exact_powers(prime)
+  if powers.all(each => each.exponent == 1 or each.factor.coefficients[0].is_exact_zero()) {
+    return
+  }
+
+  // A product's lowest term is the product of its factors'.
+  var lowest = LowestTerm {
+    valuation: @exact_part().scale_at(start).term,
+    power: 0,
+    is_known: true,
+  }
+
+  for each in powers {
+    term = each.factor.lowest_term(center, each.factor.scale_at(start))
+    lowest.valuation += each.exponent * term.valuation
+    lowest.power += each.exponent * term.power
+  }
+
+  inexact = @padic_part()
+  if Scale.at(start.valuation, inexact.valuations(prime)) is some(own_scale) {
+    var term = inexact.lowest_term(center, own_scale)
+    term.valuation += own_scale.term
+    lowest = lowest_of_sum(lowest, term) else return
+  }
+
+  if lowest.power > 1 or not lowest.is_known { fail :root_unclear }
+  if lowest.power == 0 { fail :no_root }
+}
+
+// Returns the scaled polynomial's lowest term on the center's disc.
+fn Polynomial.lowest_term(self, center: Padic, scale: Scale) -> LowestTerm fails Problem {
+  terms = @low_terms(center, scale, @coefficients.size - 1, center.precision + 1)
+  valuation = terms.map(term => term.valuation).min() else panic("there are terms")
+  power = terms.find_last_where(term => term.valuation == valuation) else panic("one is the lowest")
+  LowestTerm { valuation, power, is_known: not terms[power].looks_zero() }
+}
+
+// Returns none if the two parts' known digits may cancel.
+fn lowest_of_sum(exact: LowestTerm, inexact: LowestTerm) -> LowestTerm? {
+  if exact == inexact { return none }
+  if (exact.valuation, -exact.power) < (inexact.valuation, -inexact.power) {
+    exact
+  } else {
+    inexact
+  }
 }

@@ -97,7 +97,7 @@ fn Polynomial.lift_alone(self, start: Start, precision: Position, is_only_factor
   digits = start.digits
   if digits.looks_zero() { return @lift(digits, precision) }
 
-  scale = Scale.at(digits.valuation, @valuations(digits.prime)) else panic("a factor isn't zero")
+  scale = @scale_at(digits)
   var slope = start.slope
   if not is_only_factor {
     center = digits.moved_to(0)
