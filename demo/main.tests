@@ -20,6 +20,11 @@ test "the demo prints its tour" {
     "x^3 - 1 = ...000000",
     "      x = ...203542",
     "x^3 - 1 = ...346200",
+    "Zeros don't prove a guess's digits, so lift it to find out. In base 2:",
+    "x^2 - 17 = ...00000000 at ...01101001",
+    "lifting that: no root of the polynomial ends in these digits",
+    "x^2 - 17 = ...00000000 at ...11101001",
+    "lifting that: ...11101001",
     "(x - 1)^2 (x^2 - 2) (7x - 1) = 0 at ...000000000001, multiplicity 2",
     "(x - 1)^2 (x^2 - 2) (7x - 1) = 0 at ...266421216213, multiplicity 1",
     "(x - 1)^2 (x^2 - 2) (7x - 1) = 0 at ...400245450454, multiplicity 1",

@@ -53,6 +53,14 @@ test evaluated {
 
 expect "{Polynomial([]).value_at(Padic.parse(Prime(5), "...123"))}" == "...000"
 
+test "a wrong guess can give zeros too, and a lift tells it from the root" {
+  f = Polynomial.of_ints([-17, 0, 1])
+  (wrong, right) = (Padic.parse(Prime(2), "...01101001"), Padic.parse(Prime(2), "...11101001"))
+  expect "{f.value_at(wrong)}" == "...00000000" and "{f.value_at(right)}" == "...00000000"
+  expect f.lift_root(wrong, 8) fails :no_root
+  expect f.lift_root(right, 8) == right
+}
+
 test "a coefficient may be a big integer" {
   zero = Coefficient.integer(Integer.from_int(0))
   f = Polynomial([:int(1), :integer(Integer.from_int(10).pow(30)), zero])
