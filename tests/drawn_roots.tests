@@ -179,3 +179,24 @@ test "those draws reach a refusal, and lists of each size" {
   var rng = random.new(1)
   expect Set.of(List.filled_by(500, _ => try_short_coefficients(edit rng, 2) else -1)).size == 6
 }
+
+// README.md tells users to check a guess in this way.
+fn is_end_of_root(f: Polynomial, guess: Padic) -> Bool {
+  _ = f.lift_root(guess, guess.precision) catch problem {
+    return problem == :root_unclear
+      and f.roots(guess.prime, guess.precision).any(root => root.value.agrees_with(guess))
+  }
+
+  true
+}
+
+test "checking a guess passes it exactly when a root ends in its digits" (seed: u64) {
+  var rng = random.new(seed)
+  for p in [2, 3, 7] {
+    (roots, precision) = (random_roots(edit rng, p), rng.between(1, 9))
+    near = roots[0].add(place(p, precision - rng.below(3)))
+    guess = Padic.from_big_fraction(Prime(p), near.top, near.bottom, precision)
+    expect is_end_of_root(of_integers(with_roots(roots)), guess)
+      == roots.any(root => ends_in(root, guess))
+  }
+}
