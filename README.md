@@ -24,8 +24,21 @@ fn main() {
   root = cubic.lift_root(Padic.parse(seven, "...2"), precision: 12)
   Console.print("{root}")  // ...443426203642
 
-  // Putting the root back in checks it.
+  // A root that's put back in gives zeros.
   Console.print("{cubic.value_at(root)}")  // ...000000000000
+
+  // But zeros don't prove a guess's digits. In base 2, no root of x^2 - 17 ends in these.
+  quadratic = Polynomial.of_ints([-17, 0, 1])
+  wrong = Padic.parse(Prime(2), "...01101001")
+  Console.print("{quadratic.value_at(wrong)}")  // ...00000000
+
+  // To find out whether a guess's digits are a root's, lift it to its own precision.
+  _ = quadratic.lift_root(wrong, wrong.precision) catch problem {
+    Console.print("{problem}")  // no root of the polynomial ends in these digits
+  }
+
+  right = Padic.parse(Prime(2), "...11101001")
+  Console.print("{quadratic.lift_root(right, right.precision)}")  // ...11101001
 
   // These are all the roots of (x - 1)^2 (7x - 1), which need no start.
   roots = Polynomial.of_ints([-1, 9, -15, 7]).roots(seven, precision: 4)
@@ -53,9 +66,11 @@ The digit at position n is worth p^n. A value knows every digit below its `preci
 | `sqrt()` | Returns one root, whose `neg` is the other. It fails with `not_a_square` if the digits prove that there's none, and with `too_few_digits` if they don't settle it. `squareness()` only asks. |
 | `to_fraction(limit)` | Returns the small fraction that has all the known digits, or none. The limit is optional, and `to_big_fraction` takes a big one. A match can be chance, unless the value has many more digits than the fraction. |
 | `Polynomial.of_ints`, `Polynomial(…)` | Make a polynomial, constant first. The second takes p-adic coefficients too, as in `Polynomial([:padic(a.neg()), :int(0), :int(0), :int(1)])` for x^3 - a. |
-| `value_at(x)` | Returns the polynomial's value, with x's prime and precision. It has less precision only where the inputs determine no more, as they may if x has digits after the point or a coefficient is p-adic: in base 5, x^2 at `...012.3` is `...12.34`. At a root, its known digits are all zero. |
+| `value_at(x)` | Returns the polynomial's value, with x's prime and precision. It has less precision only where the inputs determine no more, as they may if x has digits after the point or a coefficient is p-adic: in base 5, x^2 at `...012.3` is `...12.34`. At a root, its known digits are all zero, but they can be at a wrong guess too. |
 | `lift_root(start, precision)` | Returns the root that ends in the start's digits, with fewer digits than you asked for if p-adic coefficients determine no more. It fails with `no_root` if there's none, and with `root_unclear` if the digits don't single out one simple root. |
 | `roots(prime, precision)` | Lists each p-adic root once, as a `Root` with a `value` and a `multiplicity`. Of two roots, the first has the smaller digit at the lowest position where they differ. A root has fewer digits than you asked for if p-adic coefficients determine no more, and more if it takes more to single it out, even from a root in an extension. It fails with `root_unclear` for the zero polynomial, and if the known digits of p-adic coefficients don't settle the list. |
+
+To check a guess, lift it to its own precision, as the example does. If that's `root_unclear`, as it is at a repeated root, list the roots to that precision, and see whether one `agrees_with` the guess. That checks as many digits as the listed root has.
 
 ## Speed
 A word holds as many digits as fit in 63 bits, which is 22 in base 7. Long values are multiplied by vectorized number-theoretic transforms, and divided by Newton's method. These are rough times in base 7, on one core of a recent Xeon:

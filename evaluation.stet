@@ -13,6 +13,8 @@ part of padic
 
 // Returns the polynomial's value at `x`, up to x's precision, or as far as the inputs determine it
 // if that's less. That can happen if x has digits after the point, or a coefficient is p-adic.
+//
+// An answer of zeros doesn't prove that a root ends in x's digits. `lift_root` finds that out.
 pub fn Polynomial.value_at(self, x: Padic) -> Padic fails Problem {
   if not @is_in_base(x.prime) { panic("a coefficient and the value have different primes") }
 

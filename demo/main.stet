@@ -44,12 +44,24 @@ fn show_cube_roots_of_one(seven: Prime) {
 }
 
 // Puts a root back in, and then a guess that has only its last two digits right.
-fn check_cube_root_of_one(seven: Prime) {
+fn show_values(seven: Prime) {
   polynomial = Polynomial.of_ints([-1, 0, 0, 1])
   root = polynomial.lift_root(Padic.parse(seven, "...2"), precision: 6)
   for x in [root, Padic.parse(seven, "...203542")] {
     Console.print("      x = {x}")
     Console.print("x^3 - 1 = {polynomial.value_at(x)}")
+  }
+}
+
+// Both guesses give zeros, though no root ends in the first one's digits.
+fn check_guesses() {
+  Console.print("Zeros don't prove a guess's digits, so lift it to find out. In base 2:")
+  polynomial = Polynomial.of_ints([-17, 0, 1])
+  for digits in ["...01101001", "...11101001"] {
+    guess = Padic.parse(Prime(2), digits)
+    Console.print("x^2 - 17 = {polynomial.value_at(guess)} at {guess}")
+    verdict = ("{polynomial.lift_root(guess, guess.precision)}") catch problem { "{problem}" }
+    Console.print("lifting that: {verdict}")
   }
 }
 
@@ -67,6 +79,7 @@ fn main() {
   show_arithmetic(seven)
   show_square_roots(seven)
   show_cube_roots_of_one(seven)
-  check_cube_root_of_one(seven)
+  show_values(seven)
+  check_guesses()
   show_all_roots(seven)
 }
