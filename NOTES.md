@@ -13,6 +13,8 @@ None.
 7. No root is missing from a list that I'm given, none is there twice, and nothing else is there.
 8. Every digit and multiplicity in that list is right, whatever my coefficients' unknown digits are.
 9. When I put a root that I was given back into its polynomial, the answer's known digits are all zero.
+10. Writing a coefficient as a zero that's known very far never makes a short list, or its refusal, slow.
+11. What README.md tells me about time holds for repeated and close roots too.
 
 ## Other rules
 - No value is exact. An integer has only the digits that were asked for, so 0 can't be told from a high power of the prime. Only a polynomial's integer coefficients are exact.
@@ -26,7 +28,7 @@ None.
 - With only integer coefficients, a list is `root_unclear` just for the zero polynomial. Exact zeros at the top are ignored.
 - With p-adic coefficients, a list is `root_unclear` unless one list is right for every way of filling in their digits, and there's no partial list. So it's refused if the top coefficient's known digits are all zero, and the only repeated root that it can hold is a 0 that comes from exact zeros at the bottom.
 - A list is also `root_unclear` if the coefficients determine too few of a root's digits to single it out. In base 3, x^3 + x + c with c = `...` always has one 3-adic root, but no known digit parts it from the two in an extension.
-- A list is `out_of_range` if any root in it would be, with the digits that single it out. A coefficient in another prime panics, as in a lift.
+- A list is `out_of_range` if any root in it would be, with the digits that single it out, unless it's `root_unclear` too. A coefficient in another prime panics, as in a lift.
 - A polynomial's value has the prime and the precision of the value that was put in. Digits further left are dropped, even if they're determined, so rule 2 doesn't cover it. Where the inputs determine fewer digits, it has just those, and isn't refused. That takes a p-adic coefficient, or a value that has digits after the point or a negative precision.
 - A constant polynomial's value is that constant, and the zero polynomial's is all zeros. Exact zeros at the top are ignored, and a coefficient in another prime panics, as in a lift.
 - A polynomial's value is `out_of_range` only if the answer is, however far away its terms are, and it counts just its significant digits. That includes an answer whose known digits would stop over 2^60 places to the right of the point, even at a root.

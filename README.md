@@ -82,11 +82,26 @@ A word holds as many digits as fit in 63 bits, which is 22 in base 7. Long value
 | 1,000,000 | 90 µs | 13 ms | 24 ms | 29 ms | 51 ms | 3 ms |
 | 100,000,000 | 23 ms | 1.5 s | 5 s | 6 s | 11 s | 0.8 s |
 
-The last row takes 1 GB of memory. A lift, or a search for roots, converts each `:integer` coefficient again at every step, so pass a very long one as `:padic`. To measure your own machine, build with `stet build bench/main.stet -o tmp/bench`, and run `tmp/bench 20 1000 1000000`.
+The last row takes 1 GB of memory. To measure your own machine, build with `stet build bench/main.stet -o tmp/bench`, and run `tmp/bench 20 1000 1000000`.
 
-`roots` takes about as long as lifting each root that it lists, however far from the point they are. In the largest base, 50 roots of a polynomial of degree 50 take 20 ms to 100 digits. The search grows with the square of the degree, and takes 0.4 s there at degree 1,000. Very long `:integer` coefficients cost more if roots are repeated or very close: about a second at 100,000 digits, and up to 20 s or so at a million.
+`roots` takes at most about as long as lifting each root that it lists, however far from the point they are, plus a search. In the largest base, 50 roots of a polynomial of degree 50 take 20 ms to 100 digits. With short coefficients, the search grows with the square of the degree. It takes 0.4 s there at degree 1,000. In base 4001, the one root of x^4001 - 1 takes 0.1 s, and the 4,000 roots of x^4000 - 1 take 15 s.
 
 `value_at` takes about 2√n long products at degree n, if the coefficients are small integers. At degree 50 and 100,000 digits, that's 12 ms in base 7 and 0.4 s in the largest base. With p-adic coefficients it takes one more for each.
+
+### Repeated and close roots
+These cost more, since n roots that share d digits cancel n times d digits of the polynomial's value. The times here are for short lists in base 7, with integer coefficients of 100,000 digits. With a million digits, expect 10 to 20 times as long.
+
+| Roots | n = 25 | n = 50 | Grows like |
+|-|-:|-:|-|
+| One, repeated n times | 2 s | 3 s | n |
+| n that part at about the same digit, as 1 + k * 7^2000 do | 0.5 s | 2 s | n^2 |
+| n that part one at a time, as 7^(80k) - 1 do | 3 s | 25 s | n^3 |
+
+- **More roots usually mean longer coefficients too,** which adds a factor of n. So in base 2, the time for (x - 1)(x - 2)…(x - n) grows with the cube of n: 0.4 s for 400, 2 s for 800 and 13 s for 1,600.
+- **More digits than it takes to part close roots cost extra.** Each doubling of the digits beyond that adds about the middle row's time, and more as the roots get longer. So those 50 roots take 10 s to precision 2,100, and 17 s to 10,000. `lift_root` takes a second for any one of them.
+- **A lift at a repeated root is refused** in about the time that it takes to list the roots to the start's length. That's under 0.1 s for (x^2 - 2)^25 from a million digits.
+- **A zero adds little to a short list or a refusal,** however far it's known. Nor do far digits, as in `...1 * 7^1000000000001`, with two limits. If they part a repeated root into p-adic ones, the list has to reach the digit where those differ: with `...4 * 7^1000000000000` for c, x^3 + c x^2 - 3x + 2 has two roots that share 5 * 10^11 digits, so it runs out of memory. And if they cancel the rest of the polynomial's value at a lift's start, or leave a simple root there, the lift works out every digit up to them.
+- **If a repeated root's own coefficients are p-adic,** a refusal may take all of their digits. With a million digits in each coefficient of (x^2 - 2)^25, the list is refused after 8 s. So pass an integer as an integer.
 
 ## What's proved
 The proofs are about what a call returns or fails with, and don't rule out a panic or a call that never ends. The answers of `lift_root`, `roots` and `value_at` are only tested. laws.stet states the main rules, in terms that meaning.stet defines.
@@ -117,6 +132,7 @@ The proofs about `not_a_square` and a square root's digits assume that the base 
 - **That no more digits are determined than are returned.** The tests fill in the inputs' unknown digits in several ways, and expect the exact answers to differ in the very next digit.
 - **All of lifting.** It's tried on drawn polynomials whose roots are fractions, irrational, close, repeated or in an extension. With p-adic coefficients, the verdict and the digits have to be those that several ways of filling them in share. Roots, starts and terms at the last positions have to give the same answers as near the point.
 - **That a list has every root once, with the right digits and multiplicity.** It's tried on drawn polynomials of those same kinds, and compared with a search of every digit in small bases. With p-adic coefficients, each one's next few digits are filled in in every way, in bases 2 and 3, and there has to be a list exactly when all of those have the same one. For x^2 - a, it's compared with `sqrt`. test/large_lists.stet checks degree 50 in the largest base, and a million digits.
+- **Time, and far coefficients beside repeated roots.** tests/costs.tests limits the work for drawn roots that are repeated or close. Far zeros have to give the exact polynomial's list or be refused, and far digits the answer that near ones do. test/hard_roots.sh limits the time and memory of some large cases.
 - **A polynomial's value, and its precision.** Drawn values and coefficients of every kind are compared with exact fractions, for several ways of filling in the unknown digits. If the answer has less precision than the value, two of those have to differ in the very next digit. Listed and lifted roots are put back in, and have to give zeros. Terms at the last positions have to give the same answers as near the point, and test/long_values.stet checks degree 50 at 100,000 digits.
 - **Which square root is returned,** and that a small fraction is found whenever there is one, in its lowest terms. Both are compared with a search in a few small bases.
 - **Writing and reading text.** So the digits that `digit` returns are proved, and printing the same ones is tested.

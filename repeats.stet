@@ -1,4 +1,4 @@
-// Settles what happens near a repeated root, where the terms cancel for as far as anyone looks.
+// Settles what happens near a repeated root, where working out the terms takes too many digits.
 //
 // A polynomial is the sum of an *exact part*, which has its integer coefficients, and a *p-adic
 // part*, which has the rest. The exact part's factors say where its roots are repeated. The p-adic
@@ -43,8 +43,8 @@ type Fate =
   | too_long  // That would take over max_digits.
 
 // Returns none unless the cluster is a repeated root of the exact part, and has digits enough to
-// tell its fate. It fails if that leaves the list unclear. `powers` keeps the exact
-// part's, once they're needed.
+// tell its fate. It fails if that leaves the list unclear. `powers` keeps the exact part's, once
+// they're needed.
 fn Polynomial.fate_of_repeat(self, cluster: Cluster, edit powers: List<Power>?) -> Fate?
     fails Problem {
   (center, count, prime) = (cluster.center, cluster.count, cluster.center.prime)
@@ -55,6 +55,7 @@ fn Polynomial.fate_of_repeat(self, cluster: Cluster, edit powers: List<Power>?) 
 
   // If the root is r, the polynomial at r + y is about top * y^count + constant, where the constant
   // is the p-adic part's value. The other terms have to be too small to reach its known digits.
+  // They start as many places above these two as the cluster has digits since other roots left it.
   inexact = @padic_part()
   own_scale = Scale.at(cluster.point, inexact.valuations(prime)) else return none
   reach = center.precision - cluster.parted_at
