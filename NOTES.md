@@ -12,7 +12,7 @@ None.
 6. A fraction that I'm shown matches every known digit.
 7. No root is missing from a list that I'm given, none is there twice, and nothing else is there.
 8. Every digit and multiplicity in that list is right, whatever my coefficients' unknown digits are.
-9. When I put a root that I was given back into its polynomial, the answer's known digits are all zero.
+9. When I put a root that I was given back into its polynomial, the answer's known digits are all zero. The one exception is a root so far to the right of the point that the answer is `out_of_range`.
 10. Writing a coefficient as a zero that's known very far never makes a short list, or its refusal, slow.
 11. What README.md tells me about time holds for repeated and close roots too.
 
@@ -25,14 +25,12 @@ None.
 - A lift is `root_unclear` whenever a second root is as close to the start as its digits allow, even if that root lies in an extension of the p-adic numbers. So in base 3, x^2 + 1 and x^3 + x are both `root_unclear` from the start `...`. For a simple root, a longer start settles it, if the coefficients have digits enough.
 - A list of roots has each distinct p-adic root once, with its multiplicity, and may be empty. Roots that lie only in an extension aren't listed, and don't stop the search. Of two roots, the first has the smaller digit at the lowest position where they differ.
 - A listed root has the precision asked for. It has less where p-adic coefficients determine no more, as in a lift. It has just enough more to single it out from every other root, even in an extension, so a simple one works as a lift's start.
-- With only integer coefficients, a list is `root_unclear` just for the zero polynomial. Exact zeros at the top are ignored.
-- With p-adic coefficients, a list is `root_unclear` unless one list is right for every way of filling in their digits, and there's no partial list. So it's refused if the top coefficient's known digits are all zero, and the only repeated root that it can hold is a 0 that comes from exact zeros at the bottom.
-- A list is also `root_unclear` if the coefficients determine too few of a root's digits to single it out. In base 3, x^3 + x + c with c = `...` always has one 3-adic root, but no known digit parts it from the two in an extension.
-- A list is `out_of_range` if any root in it would be, with the digits that single it out, unless it's `root_unclear` too. A coefficient in another prime panics, as in a lift.
+- A list is `root_unclear` for the zero polynomial, and otherwise only if a coefficient is p-adic. Then it's refused unless one list is right for every way of filling in the unknown digits, and the known ones single out each root in it. There's no partial list. So the top coefficient's known digits can't all be zero, and the only repeated root can be a 0 that comes from exact zeros at the bottom. In base 3, x^3 + x + c with c = `...` always has one 3-adic root, but is refused, since no known digit parts that root from the two in an extension.
 - A polynomial's value has the prime and the precision of the value that was put in. Digits further left are dropped, even if they're determined, so rule 2 doesn't cover it. Where the inputs determine fewer digits, it has just those, and isn't refused. That takes a p-adic coefficient, or a value that has digits after the point or a negative precision.
-- A constant polynomial's value is that constant, and the zero polynomial's is all zeros. Exact zeros at the top are ignored, and a coefficient in another prime panics, as in a lift.
-- A polynomial's value is `out_of_range` only if the answer is, however far away its terms are, and it counts just its significant digits. That includes an answer whose known digits would stop over 2^60 places to the right of the point, even at a root.
+- A constant polynomial's value is that constant, and the zero polynomial's is all zeros.
+- Exact zeros at the top of a polynomial are ignored.
+- A coefficient in another prime panics, in a lift, a list or a value.
 - A fraction is small if its numerator and denominator are below 2^63 in size, unless the caller gives another limit, and it's short enough that no other fraction that short matches too.
 - A value whose known digits are all zero matches the fraction 0.
 - A value is written with a power, as in `...12 * 5^-7`, if it knows no digit to the left of the point or ends in more than 100 zeros. `parse` needs the leading `...` or `…`, and reads a fourth dot as the point, so `....12` is `...12 * p^-2`.
-- Positions run from -2^60 to 2^60, and a result beyond them is refused as `out_of_range`. So is a request for more than 2^48 digits, which would fill tens of terabytes. A lift counts just the significant digits that it would return. Below that, only memory limits the number of significant digits, and running out of it stops the program.
+- A result is `out_of_range` if it lies beyond the positions -2^60 to 2^60, or has more than 2^48 significant digits. Only the answer counts, however far away a polynomial's terms are. An answer of zeros is out of range too if they would stop over 2^60 places to the right of the point. So is a list if any root in it would be, with the digits that single it out, unless the list is also `root_unclear`. Below that, only memory limits the number of significant digits, and running out of it stops the program.
