@@ -1,6 +1,8 @@
 import big { Integer }
 import padic { Coefficient, Padic, Polynomial, Prime }
 import random
+import sim
+import tasks
 import ../core/plain { power, primes }
 import ./model { Exact, ends_in, exact, known_part }
 import ./root_model { completions, product, roots_near, substituted, value_at, whole }
@@ -29,6 +31,15 @@ expect lifted([0, 0], 7, "...3", 8) fails :root_unclear
 expect lifted([], 7, "...3", 8) fails :root_unclear
 expect lifted([0, 0, 0, 1], 5, "...1 * 5^1000000000000000000", 8) fails :no_root
 expect lifted([-2, 0, 1], 7, "...3", padic.max_position) fails :out_of_range
+
+test "a long start is lifted beside a double root, and refused at it or at no root" {
+  near_one = [0, 1, 2].map(k => power(7, 30).mul_int(k).add_int(1))
+  f = of_integers(with_roots([exact(1), exact(1), whole(near_one[1])]))
+  starts = near_one.map(n => Padic.from_integer(Prime(7), n, 10_000))
+  expect f.lift_root(starts[0], 20_000) fails :root_unclear
+  expect f.lift_root(starts[1], 20_000) == Padic.from_integer(Prime(7), near_one[1], 20_000)
+  expect f.lift_root(starts[2], 20_000) fails :no_root
+}
 
 // Returns a few fractions, some of which share their low digits or are equal.
 pub fn random_roots(edit rng: random.Rng, p: Int) -> List<Exact> {
@@ -275,6 +286,13 @@ test "a cube root is known as far as the number is, and one digit less in base 3
   polynomial = Polynomial([:padic(cube.neg()), :int(0), :int(0), :int(1)])
   root = polynomial.lift_root(Padic.from_int(prime, if p == 5 { 2 } else { 1 }, 1 + lost), 100)
   expect root.precision == 20 - lost and root.pow(3) == cube
+}
+
+test "lifting from a start in another base than a coefficient's is the caller's bug" {
+  sim.allow_panics(1)
+  f = Polynomial([:padic(Padic.from_int(Prime(5), -1, 3)), :int(1)])
+  start = Padic.from_int(Prime(7), 1, 1)
+  expect tasks.isolated(() => f.lift_root(start, 3)) fails tasks.StopReport { .. }
 }
 
 test "a root isn't ruled in or out by digits that a coefficient lacks" {

@@ -2,6 +2,7 @@ import big { Integer }
 import padic { Coefficient, Padic, Polynomial, Prime }
 import sim
 import tasks
+import ../core/plain { power }
 import ./root_model { product }
 
 fn written(f: Polynomial, p: Int, precision: Int) -> Text {
@@ -40,6 +41,10 @@ expect listed([[-1, 0, 0, 1]], 2_305_843_009_213_693_951, 2)
   == "...0:1, ...2225190766336599491:636260618972345635, ...80652242877094459:1669582390241348315"
 
 expect listed([[0, 0, 1], [-1, 3, -3, 1], [-1, 5]], 5, 3) == "...000 x2, ...001 x3, ...000.1"
+
+expect listed([[1, -2, 1], [-50, 1], [-8, 1], [-8, 1], [-8, 1]], 7, 1)
+  == "...001 x2, ...101, ...11 x3"
+
 expect listed([[0]], 3, 4) fails :root_unclear
 expect listed([[0, 0, 0]], 3, 4) fails :root_unclear
 expect written(Polynomial([]), 3, 4) fails :root_unclear
@@ -92,6 +97,22 @@ test "a far zero doesn't stop a list unless a p-adic root is repeated" {
   expect listed_from_text("6, -7, {zero}, 1", 7, 4) == "...0001, ...0002, ...6664"
   expect listed_from_text("1, 0, 2, {zero}, 1", 7, 4) == ""
   expect listed_from_text("2, -3, 0, 1", 7, 4) == "...0001 x2, ...6665"
+}
+
+test "a far digit parts a double root, moves it to an extension, or puts the list out of range" {
+  parted = ["1", "6"].map(digit => "...{digit}{"0".repeat(499)}1")
+  expect listed_from_text("2, -3, ...4 * 7^1000, 1", 7, 4) == "{parted[0]}, {parted[1]}, ...6665"
+  expect listed_from_text("2, -3, ...3 * 7^1000, 1", 7, 4) == "...6665"
+  expect listed_from_text("2, -3, ...4 * 7^576460752303423488, 1", 7, 4) fails :out_of_range
+}
+
+test "one polynomial with a big integer can be used in several bases in turn" {
+  f = Polynomial([:integer(power(10, 30).neg()), :int(1)])
+  expect written(f, 7, 4) == "...4451"
+  expect written(f, 5, 32) == "...44" + "0".repeat(30)
+  expect written(f, 3, 4) == "...1001"
+  expect "{f.lift_root(Padic.parse(Prime(7), "...1"), 4)}" == "...4451"
+  expect "{f.value_at(Padic.parse(Prime(7), "...0002"))}" == "...2221"
 }
 
 test "a coefficient in another base is the caller's bug" {
