@@ -5,7 +5,7 @@
 // the unknown ones.
 //
 // The numbers that the value stands for are a disc, on which the polynomial is g0 + g1 t + ..., as
-// in polynomials.stet. The terms after g0 can cancel for every t, as those of t^2 + t do in the
+// in terms.stet. The terms after g0 can cancel for every t, as those of t^2 + t do in the
 // last binary digit, so their valuations don't settle the precision. But every value of a
 // polynomial of degree n is a sum of whole multiples of those at t = 0, 1, ..., n, so it's enough
 // to try them.
@@ -71,10 +71,6 @@ fn Polynomial.scaled_value(self, x: Padic, scale: Scale) -> Padic fails Problem 
   }
 
   sum
-}
-
-fn Coefficient.is_negative(self) -> Bool {
-  (self is :int(small) and small < 0) or (self is :integer(n) and n.negative)
 }
 
 // Returns how far the center's digits determine the scaled polynomial's value, up to `wanted`. That

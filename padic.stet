@@ -10,13 +10,16 @@ part digit_strings
 part evaluation
 part fractions
 part laws
+part lifting
 part meaning
 part polynomials
 part proofs/padic
 part proofs/square_roots
 part repeats
 part roots
+part search
 part square_roots
+part terms
 
 import big { Integer, Nat }
 import ./core/factors
@@ -316,6 +319,8 @@ fn Padic.moved_to(take self, valuation: Position) -> Padic {
   precision = valuation + @significant_digits()
   Padic { ..self, valuation, precision }
 }
+
+fn Padic.moved_left(self, places: Int) -> Padic { @moved_to(@valuation + places) }
 
 // Whether the two have the same digits wherever both are known.
 pub fn Padic.agrees_with(self, other: Padic) -> Bool {

@@ -1,14 +1,45 @@
-// Lifts a polynomial's simple roots to more digits.
+// Polynomials and their coefficients.
 //
-// A start that's known to n digits stands for a disc: the numbers a + p^n t, where t has no digits
-// after the point. Write f(a + p^n t) as g0 + g1 t + g2 t^2 + ..., and compare the valuations of
-// the terms. By Strassman's theorem, if g0's is the lowest the disc has no root. If g1's is at most
-// g0's and below all the others, it has exactly one, which is simple, and Newton's method finds it.
-// This includes Hensel's lemma, and also covers roots that are close to others or aren't whole.
+// A polynomial has three calls: `value_at` in evaluation.stet, `lift_root` in lifting.stet and
+// `roots` in roots.stet. What they share is here and in terms.stet.
 part of padic
 
 // An integer is exact, so it never limits how far a root can be lifted.
 pub type Coefficient = int(Int) | integer(Integer) | padic(Padic)
+
+fn Coefficient.is_exact_zero(self) -> Bool {
+  self is :int(0) or (self is :integer(n) and n.is_zero())
+}
+
+fn Coefficient.is_negative(self) -> Bool {
+  (self is :int(small) and small < 0) or (self is :integer(n) and n.negative)
+}
+
+fn Coefficient.to_integer(self) -> Integer? {
+  match self {
+    :int(n) => Integer.from_int(n)
+    :integer(n) => n
+    :padic(_) => none
+  }
+}
+
+// Returns none for an exact zero.
+fn Coefficient.valuation(self, prime: Prime) -> Position? {
+  match self {
+    :int(n) => if n == 0 { none } else { prime.radix.zeros_in(u64(i128(n).abs())) }
+    :integer(n) => if n.is_zero() { none } else { whole_magnitude(prime, n).valuation }
+    :padic(x) => x.valuation
+  }
+}
+
+// A p-adic coefficient may have fewer digits than are asked for.
+fn Coefficient.digits_below(self, prime: Prime, precision: Position) -> Padic fails Problem {
+  match self {
+    :int(n) => Padic.from_int(prime, n, precision)
+    :integer(n) => Padic.from_integer(prime, n, precision)
+    :padic(x) => x.truncate(precision)
+  }
+}
 
 pub type Polynomial {
   coefficients: List<Coefficient>,
@@ -27,215 +58,8 @@ pub fn Polynomial.of_ints(coefficients: [Int]) -> Polynomial {
   Polynomial(coefficients.map(n => Coefficient.int(n)))
 }
 
-// Returns the root that ends in the digits of `start`, up to `precision`, or as far as the
-// coefficients determine it if that's less. It fails with `no_root` if the digits prove that
-// there's none, and with `root_unclear` if they don't single out one simple root.
-pub fn Polynomial.lift_root(self, start: Padic, precision: Position) -> Padic fails Problem {
-  // As a `require`, this would draw a warning in every program that calls it.
-  if not @is_in_base(start.prime) { panic("a coefficient and the start have different primes") }
-
-  if @coefficients.any(each => each is :integer(_)) {
-    @converted(start.prime).lift(start, precision)
-  } else {
-    @lift(start, precision)
-  }
-}
-
-fn Polynomial.lift(self, start: Padic, precision: Position) -> Padic fails Problem {
-  disc = @isolate(start)
-  if not start.looks_zero() { return @refine(disc, start, precision) }
-
-  // Newton's method works on every position from the start's valuation up, and there may be any
-  // number of zeros between there and the root's digits.
-  nearer = @lowest_digit_of_root(start.prime, precision)
-  if nearer.looks_zero() { nearer } else { @refine(@isolate(nearer), nearer, precision) }
-}
-
 fn Polynomial.is_in_base(self, prime: Prime) -> Bool {
   not @coefficients.any(each => each is :padic(x) and x.prime != prime)
-}
-
-// If a disc around 0 has just one root, the terms after c0 + c1 x are too small to affect that
-// root's lowest significant digit. Returns that digit, or zeros if it isn't known or isn't below
-// `precision`.
-fn Polynomial.lowest_digit_of_root(self, prime: Prime, precision: Position) -> Padic fails Problem {
-  [constant, linear, ..] = @coefficients else panic("a constant has no simple root")
-  top = constant.valuation(prime) else return Padic.zero(prime, precision)
-  bottom = linear.valuation(prime) else panic("the derivative isn't 0 in the disc")
-  if top - bottom >= precision { return Padic.zero(prime, precision) }
-
-  dividend = constant.digits_below(prime, min(top + 1, max_position))
-  dividend.div(linear.digits_below(prime, bottom + 1)).neg()
-}
-
-// Lifts the disc's root from a start that has a significant digit.
-fn Polynomial.refine(self, disc: Disc, start: Padic, precision: Position) -> Padic fails Problem {
-  if precision <= start.precision { return start.truncate(precision) }
-
-  // A coefficient's first unknown digit changes its term, and the root by that over the slope.
-  var digits = @known_precision(disc.scale, precision - start.valuation + disc.slope) - disc.slope
-  if digits > max_digits { fail :out_of_range }
-
-  // The precisions are found by halving the final one, so no step works out digits that the next
-  // won't need.
-  var root = start.moved_to(0), steps = List<Position>()
-  while digits > root.precision {
-    decreases digits - root.precision
-
-    steps.push(digits)
-    digits = (digits + root.precision - disc.margin).ceil_div(2)
-  }
-
-  for _, next in reverse steps {
-    root = @newton_step(disc, root, next)
-    if root.precision < next { panic("the coefficients determine the root this far") }
-  }
-
-  root.moved_to(start.valuation)
-}
-
-// Stands for the polynomial f(p^point x) / p^term, where `point` is the start's valuation, and
-// `term` is the lowest that any c x^i has there. The work is done on that one, with the start moved
-// to match, so it stays near the point however far away the root and the terms are.
-data Scale { point: Int, term: i128 }
-
-// Takes each coefficient's valuation. Returns none if the polynomial is exactly zero.
-fn Scale.at(point: Int, valuations: [Position?]) -> Scale? {
-  var lowest: i128? = none
-  for power, known in valuations {
-    valuation = known else continue
-    term = valuation + i128(power) * point
-    lowest = min(lowest else term, term)
-  }
-
-  Scale { point, term: try lowest }
-}
-
-fn Polynomial.scale_at(self, start: Padic) -> Scale {
-  Scale.at(start.valuation, @valuations(start.prime)) else panic("the polynomial isn't zero")
-}
-
-// Returns how many places to the left a coefficient moves.
-fn Scale.shift(self, power: Size) -> i128 { i128(power) * @point - @term }
-
-// Returns how far the scaled polynomial's coefficients are all known, up to `wanted`.
-fn Polynomial.known_precision(self, scale: Scale, wanted: Int) -> Int {
-  var known = wanted
-  for power, coefficient in @coefficients {
-    :padic(x) = coefficient else continue
-    determined = x.precision + scale.shift(power)
-    if determined < known { known = Int(determined) }
-  }
-
-  known
-}
-
-// What's known of a scaled polynomial on a disc that has exactly one of its roots.
-data Disc {
-  scale: Scale,
-
-  // The valuation of the derivative, which is the same all over the disc.
-  slope: Position,
-
-  // g2 and the later terms have valuations at least this far above g1's. So a step of Newton's
-  // method takes n + k correct digits to n + 2k + margin.
-  margin: Int where it >= 1,
-}
-
-// Returns the root up to `precision`, which the disc's margin has to put within reach of one step.
-fn Polynomial.newton_step(self, disc: Disc, root: Padic, precision: Position) -> Padic
-    fails Problem {
-  working = precision + disc.slope
-
-  // This is the exact number that has zeros above the root's digits, which is a point of the disc.
-  guess = root.with_precision(working)
-
-  // The value's low digits cancel, so the derivative that divides it needs that many fewer.
-  rough_guess = guess.truncate(working - root.precision)
-  degree = @coefficients.size - 1
-  var value = @scaled_coefficient(degree, root.prime, disc.scale, working)
-  var slope = copy value
-  for power in reverse 0..degree {
-    if power < degree - 1 { slope = slope.mul(rough_guess).add(value) }
-    value = value.mul(guess).add(@scaled_coefficient(power, root.prime, disc.scale, working))
-  }
-
-  guess.sub(value.div(slope)).truncate(precision)
-}
-
-// Fails unless the start's disc has exactly one root, whatever the coefficients' unknown digits
-// are.
-fn Polynomial.isolate(self, start: Padic) -> Disc fails Problem {
-  scale = Scale.at(start.valuation, @valuations(start.prime)) else fail :root_unclear
-  moved = start.moved_to(0)
-  var working = moved.precision + 1, may_factor = not start.looks_zero()
-  loop {
-    // At a root that's repeated m times, m terms end in m times as many zeros as the start has
-    // digits.
-    if may_factor and @is_worth_factoring(start.prime, working / moved.precision * working) {
-      @refuse_by_parts(start, scale)
-      may_factor = false
-    }
-
-    if @examine(moved, scale, working) is some(disc) { return disc }
-    working *= 2
-  }
-}
-
-// Compares the terms g0, g1, ... as far as the `working` precision. It returns none if they're all
-// zero that far, which can't stay so as it grows unless the polynomial is exactly zero.
-fn Polynomial.examine(self, start: Padic, scale: Scale, working: Position) -> Disc? fails Problem {
-  center = start.with_precision(working)
-  var rest = List<Padic>()
-  for power in 0..max(@coefficients.size, 2) {
-    rest.push(@scaled_coefficient(power, start.prime, scale, working))
-  }
-
-  value = divide_by_linear(edit rest, center)
-  slope = divide_by_linear(edit rest, center)
-  linear = slope.valuation + start.precision
-  lowest = min(value.valuation, linear)
-  higher = higher_terms(rest, center, start, min(lowest, working - 1))
-  if lowest >= working { return none }
-  if value.valuation < linear {
-    fail if value.looks_zero() { Problem.root_unclear } else { Problem.no_root }
-  }
-
-  if slope.looks_zero() { fail :root_unclear }
-  Disc { scale, slope: slope.valuation, margin: higher - linear }
-}
-
-// Returns a lower limit on the valuations of g2, g3, ..., and fails unless it's above `floor`.
-// `rest` is the polynomial after two divisions by x - center. A limit on all that remains of it
-// is usually enough, which saves working out each term.
-fn higher_terms(take rest: List<Padic>, center: Padic, start: Padic, floor: Int) -> Int
-    fails Problem {
-  // A higher limit might be true, but this is enough for each step of Newton's method to about
-  // double the digits.
-  var lowest = floor + start.precision + 1, offset = 2 * start.precision
-  while not rest.is_empty() {
-    decreases rest.size
-
-    var remaining = lowest
-    for coefficient in rest { remaining = min(remaining, offset + coefficient.valuation) }
-    if remaining > floor { return remaining }
-    lowest = min(lowest, offset + divide_by_linear(edit rest, center).valuation)
-    if lowest <= floor { fail :root_unclear }
-    offset += start.precision
-  }
-
-  lowest
-}
-
-// Divides a polynomial by x - center, and returns the remainder, which is its value there.
-fn divide_by_linear(edit coefficients: List<Padic>, center: Padic) -> Padic fails Problem {
-  require not coefficients.is_empty()
-
-  for power in reverse 1..coefficients.size {
-    coefficients[power - 1] = coefficients[power].mul(center).add(coefficients[power - 1])
-  }
-
-  coefficients.remove(0)
 }
 
 // Writing a big integer in the base takes as long as many products, so a call that reads each
@@ -262,43 +86,4 @@ fn Polynomial.digits_below(self, power: Size, prime: Prime, precision: Position)
     @magnitudes.get(power) else return coefficient.digits_below(prime, precision)
   digits = magnitude.with_precision(precision)
   if coefficient.is_negative() { digits.neg() } else { digits }
-}
-
-fn Coefficient.is_exact_zero(self) -> Bool {
-  self is :int(0) or (self is :integer(n) and n.is_zero())
-}
-
-// Returns none for an exact zero.
-fn Coefficient.valuation(self, prime: Prime) -> Position? {
-  match self {
-    :int(n) => if n == 0 { none } else { prime.radix.zeros_in(u64(i128(n).abs())) }
-    :integer(n) => if n.is_zero() { none } else { whole_magnitude(prime, n).valuation }
-    :padic(x) => x.valuation
-  }
-}
-
-// A p-adic coefficient may have fewer digits than are asked for.
-fn Coefficient.digits_below(self, prime: Prime, precision: Position) -> Padic fails Problem {
-  match self {
-    :int(n) => Padic.from_int(prime, n, precision)
-    :integer(n) => Padic.from_integer(prime, n, precision)
-    :padic(x) => x.truncate(precision)
-  }
-}
-
-// Returns a coefficient of the scaled polynomial, up to `working` if it's known that far.
-fn Polynomial.scaled_coefficient(
-  self,
-  power: Size,
-  prime: Prime,
-  scale: Scale,
-  working: Position,
-) -> Padic fails Problem {
-  coefficient = @coefficients.get(power) else return Padic.zero(prime, working)
-  shift = scale.shift(power)
-  end = working - shift
-  if coefficient.is_exact_zero() or end < -max_position { return Padic.zero(prime, working) }
-
-  digits = @digits_below(power, prime, Int(min(end, max_position)))
-  digits.moved_to(Int(digits.valuation + shift))
 }

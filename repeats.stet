@@ -90,10 +90,6 @@ fn Polynomial.has_one_root(self, start: Padic) -> Bool fails Problem {
   true
 }
 
-// The last of the lowest terms on a disc is g[power]. If its known digits are all zero, its true
-// valuation may be higher.
-data LowestTerm { valuation: i128, power: Size, is_known: Bool }
-
 // Fails as `isolate` would, if the exact part has a repeated root and the two parts' own terms show
 // that the start can't be lifted. Otherwise it leaves the start to `isolate`.
 fn Polynomial.refuse_by_parts(self, start: Padic, scale: Scale) fails Problem {
@@ -128,14 +124,6 @@ fn Polynomial.refuse_by_parts(self, start: Padic, scale: Scale) fails Problem {
 
   if lowest.power > 1 or not lowest.is_known { fail :root_unclear }
   if lowest.power == 0 { fail :no_root }
-}
-
-// Returns the scaled polynomial's lowest term on the center's disc.
-fn Polynomial.lowest_term(self, center: Padic, scale: Scale) -> LowestTerm fails Problem {
-  terms = @low_terms(center, scale, @coefficients.size - 1, center.precision + 1)
-  valuation = terms.map(term => term.valuation).min() else panic("there are terms")
-  power = terms.find_last_where(term => term.valuation == valuation) else panic("one is the lowest")
-  LowestTerm { valuation, power, is_known: not terms[power].looks_zero() }
 }
 
 // Returns none if the two parts' known digits may cancel.

@@ -1,0 +1,168 @@
+// Lifts a polynomial's simple roots to more digits.
+//
+// A start stands for a disc, and a lift compares the polynomial's terms there, which terms.stet
+// describes. By Strassman's theorem, if g0's valuation is the lowest the disc has no root. If g1's
+// is at most g0's and below all the others, it has exactly one, which is simple, and Newton's
+// method finds it. This includes Hensel's lemma, and also covers roots that are close to others or
+// aren't whole.
+part of padic
+
+// Returns the root that ends in the digits of `start`, up to `precision`, or as far as the
+// coefficients determine it if that's less. It fails with `no_root` if the digits prove that
+// there's none, and with `root_unclear` if they don't single out one simple root.
+pub fn Polynomial.lift_root(self, start: Padic, precision: Position) -> Padic fails Problem {
+  // As a `require`, this would draw a warning in every program that calls it.
+  if not @is_in_base(start.prime) { panic("a coefficient and the start have different primes") }
+
+  if @coefficients.any(each => each is :integer(_)) {
+    @converted(start.prime).lift(start, precision)
+  } else {
+    @lift(start, precision)
+  }
+}
+
+fn Polynomial.lift(self, start: Padic, precision: Position) -> Padic fails Problem {
+  disc = @isolate(start)
+  if not start.looks_zero() { return @refine(disc, start, precision) }
+
+  // Newton's method works on every position from the start's valuation up, and there may be any
+  // number of zeros between there and the root's digits.
+  nearer = @lowest_digit_of_root(start.prime, precision)
+  if nearer.looks_zero() { nearer } else { @refine(@isolate(nearer), nearer, precision) }
+}
+
+// If a disc around 0 has just one root, the terms after c0 + c1 x are too small to affect that
+// root's lowest significant digit. Returns that digit, or zeros if it isn't known or isn't below
+// `precision`.
+fn Polynomial.lowest_digit_of_root(self, prime: Prime, precision: Position) -> Padic fails Problem {
+  [constant, linear, ..] = @coefficients else panic("a constant has no simple root")
+  top = constant.valuation(prime) else return Padic.zero(prime, precision)
+  bottom = linear.valuation(prime) else panic("the derivative isn't 0 in the disc")
+  if top - bottom >= precision { return Padic.zero(prime, precision) }
+
+  dividend = constant.digits_below(prime, min(top + 1, max_position))
+  dividend.div(linear.digits_below(prime, bottom + 1)).neg()
+}
+
+// What's known of a scaled polynomial on a disc that has exactly one of its roots.
+data Disc {
+  scale: Scale,
+
+  // The valuation of the derivative, which is the same all over the disc.
+  slope: Position,
+
+  // g2 and the later terms have valuations at least this far above g1's. So a step of Newton's
+  // method takes n + k correct digits to n + 2k + margin.
+  margin: Int where it >= 1,
+}
+
+// Fails unless the start's disc has exactly one root, whatever the coefficients' unknown digits
+// are.
+fn Polynomial.isolate(self, start: Padic) -> Disc fails Problem {
+  scale = Scale.at(start.valuation, @valuations(start.prime)) else fail :root_unclear
+  moved = start.moved_to(0)
+  var working = moved.precision + 1, may_factor = not start.looks_zero()
+  loop {
+    // At a root that's repeated m times, m terms end in m times as many zeros as the start has
+    // digits.
+    if may_factor and @is_worth_factoring(start.prime, working / moved.precision * working) {
+      @refuse_by_parts(start, scale)
+      may_factor = false
+    }
+
+    if @examine(moved, scale, working) is some(disc) { return disc }
+    working *= 2
+  }
+}
+
+// Compares the terms g0, g1, ... as far as the `working` precision. It returns none if they're all
+// zero that far, which can't stay so as it grows unless the polynomial is exactly zero.
+fn Polynomial.examine(self, start: Padic, scale: Scale, working: Position) -> Disc? fails Problem {
+  center = start.with_precision(working)
+  var rest = List<Padic>()
+  for power in 0..max(@coefficients.size, 2) {
+    rest.push(@scaled_coefficient(power, start.prime, scale, working))
+  }
+
+  value = divide_by_linear(edit rest, center)
+  slope = divide_by_linear(edit rest, center)
+  linear = slope.valuation + start.precision
+  lowest = min(value.valuation, linear)
+  higher = higher_terms(rest, center, start, min(lowest, working - 1))
+  if lowest >= working { return none }
+  if value.valuation < linear {
+    fail if value.looks_zero() { Problem.root_unclear } else { Problem.no_root }
+  }
+
+  if slope.looks_zero() { fail :root_unclear }
+  Disc { scale, slope: slope.valuation, margin: higher - linear }
+}
+
+// Returns a lower limit on the valuations of g2, g3, ..., and fails unless it's above `floor`.
+// `rest` is the polynomial after two divisions by x - center. A limit on all that remains of it
+// is usually enough, which saves working out each term.
+fn higher_terms(take rest: List<Padic>, center: Padic, start: Padic, floor: Int) -> Int
+    fails Problem {
+  // A higher limit might be true, but this is enough for each step of Newton's method to about
+  // double the digits.
+  var lowest = floor + start.precision + 1, offset = 2 * start.precision
+  while not rest.is_empty() {
+    decreases rest.size
+
+    var remaining = lowest
+    for coefficient in rest { remaining = min(remaining, offset + coefficient.valuation) }
+    if remaining > floor { return remaining }
+    lowest = min(lowest, offset + divide_by_linear(edit rest, center).valuation)
+    if lowest <= floor { fail :root_unclear }
+    offset += start.precision
+  }
+
+  lowest
+}
+
+// Lifts the disc's root from a start that has a significant digit.
+fn Polynomial.refine(self, disc: Disc, start: Padic, precision: Position) -> Padic fails Problem {
+  if precision <= start.precision { return start.truncate(precision) }
+
+  // A coefficient's first unknown digit changes its term, and the root by that over the slope.
+  var digits = @known_precision(disc.scale, precision - start.valuation + disc.slope) - disc.slope
+  if digits > max_digits { fail :out_of_range }
+
+  // The precisions are found by halving the final one, so no step works out digits that the next
+  // won't need.
+  var root = start.moved_to(0), steps = List<Position>()
+  while digits > root.precision {
+    decreases digits - root.precision
+
+    steps.push(digits)
+    digits = (digits + root.precision - disc.margin).ceil_div(2)
+  }
+
+  for _, next in reverse steps {
+    root = @newton_step(disc, root, next)
+    if root.precision < next { panic("the coefficients determine the root this far") }
+  }
+
+  root.moved_to(start.valuation)
+}
+
+// Returns the root up to `precision`, which the disc's margin has to put within reach of one step.
+fn Polynomial.newton_step(self, disc: Disc, root: Padic, precision: Position) -> Padic
+    fails Problem {
+  working = precision + disc.slope
+
+  // This is the exact number that has zeros above the root's digits, which is a point of the disc.
+  guess = root.with_precision(working)
+
+  // The value's low digits cancel, so the derivative that divides it needs that many fewer.
+  rough_guess = guess.truncate(working - root.precision)
+  degree = @coefficients.size - 1
+  var value = @scaled_coefficient(degree, root.prime, disc.scale, working)
+  var slope = copy value
+  for power in reverse 0..degree {
+    if power < degree - 1 { slope = slope.mul(rough_guess).add(value) }
+    value = value.mul(guess).add(@scaled_coefficient(power, root.prime, disc.scale, working))
+  }
+
+  guess.sub(value.div(slope)).truncate(precision)
+}
