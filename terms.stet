@@ -109,8 +109,7 @@ fn Polynomial.lowest_term(self, center: Padic, scale: Scale) -> LowestTerm fails
 
 // Divides a polynomial by x - center, and returns the remainder, which is its value there.
 fn divide_by_linear(edit coefficients: List<Padic>, center: Padic) -> Padic fails Problem {
-  require not coefficients.is_empty()
-
+  if coefficients.is_empty() { return Padic.zero(center.prime, center.precision) }
   for power in reverse 1..coefficients.size {
     coefficients[power - 1] = coefficients[power].mul(center).add(coefficients[power - 1])
   }

@@ -41,6 +41,12 @@ test "a long start is lifted beside a double root, and refused at it or at no ro
   expect f.lift_root(starts[2], 20_000) fails :no_root
 }
 
+test "a constant has no root, however long the start is" {
+  start = Padic.from_int(Prime(7), 1, each(1, 10_000))
+  constant = each(Coefficient.int(3), :padic(Padic.from_int(Prime(7), 3, 2)))
+  expect Polynomial([constant]).lift_root(start, 5) fails :no_root
+}
+
 // Returns a few fractions, some of which share their low digits or are equal.
 pub fn random_roots(edit rng: random.Rng, p: Int) -> List<Exact> {
   var roots = List<Exact>()
