@@ -92,16 +92,11 @@ fn Polynomial.determined_precision(self, center: Padic, scale: Scale, wanted: i1
 // may differ, looking only `extra` places beyond the center's precision.
 fn Polynomial.shared_precision(self, center: Padic, scale: Scale, extra: Position) -> Position
     fails Problem {
-  (known, degree) = (center.precision, @coefficients.size - 1)
-
-  // The term g[i] ends in i * known zeros, so the later ones can't reach these places.
-  last = if known == 0 { degree } else { min(degree, extra.ceil_div(known)) }
-  around = @expanded(center, scale, last, extra)
-  var terms = List.filled_by(last + 1, at => around[at].moved_left(at * known))
-  terms[0] = Padic.zero(center.prime, known + extra)
-  lowest = terms.map(term => term.valuation).min() else panic("there are terms")
-
-  var shared = known + extra
+  var shared = center.precision + extra
+  last = last_term_below(shared, center, @coefficients.size - 1)
+  var terms = @terms(center, scale, last, extra)
+  terms[0] = Padic.zero(center.prime, shared)
+  lowest = LowestTerm.among(terms).valuation
   for t in 1..=last {
     if shared == lowest { break }
     var rest = copy terms

@@ -77,44 +77,33 @@ fn Polynomial.isolate(self, start: Padic) -> Disc fails Problem {
 
 // Compares the terms g0, g1, ... as far as the `working` precision. It returns none if they're all
 // zero that far, which can't stay so as it grows unless the polynomial is exactly zero.
-fn Polynomial.examine(self, start: Padic, scale: Scale, working: Position) -> Disc? fails Problem {
-  center = start.with_precision(working)
-  var rest = List<Padic>()
-  for power in 0..max(@coefficients.size, 2) {
-    rest.push(@scaled_coefficient(power, start.prime, scale, working))
-  }
-
-  value = divide_by_linear(edit rest, center)
-  slope = divide_by_linear(edit rest, center)
-  linear = slope.valuation + start.precision
-  lowest = min(value.valuation, linear)
-  higher = higher_terms(rest, center, start, min(lowest, working - 1))
+fn Polynomial.examine(self, center: Padic, scale: Scale, working: Position) -> Disc? fails Problem {
+  var expansion = @expansion(center, scale, working)
+  constant = expansion.next_term()
+  linear = expansion.next_term()
+  lowest = min(constant.valuation, linear.valuation)
+  higher = higher_terms(expansion, min(lowest, working - 1))
   if lowest >= working { return none }
-  if value.valuation < linear {
-    fail if value.looks_zero() { Problem.root_unclear } else { Problem.no_root }
+  if constant.valuation < linear.valuation {
+    fail if constant.looks_zero() { Problem.root_unclear } else { Problem.no_root }
   }
 
-  if slope.looks_zero() { fail :root_unclear }
-  Disc { scale, slope: slope.valuation, margin: higher - linear }
+  if linear.looks_zero() { fail :root_unclear }
+  Disc { scale, slope: linear.valuation - center.precision, margin: higher - linear.valuation }
 }
 
-// Returns a lower limit on the valuations of g2, g3, ..., and fails unless it's above `floor`.
-// `rest` is the polynomial after two divisions by x - center. A limit on all that remains of it
-// is usually enough, which saves working out each term.
-fn higher_terms(take rest: List<Padic>, center: Padic, start: Padic, floor: Int) -> Int
-    fails Problem {
+// Returns a lower limit on the valuations of the terms that are left, and fails unless it's above
+// `floor`. One limit on them all is usually enough, which saves working out each term.
+fn higher_terms(take expansion: Expansion, floor: Int) -> Int fails Problem {
   // A higher limit might be true, but this is enough for each step of Newton's method to about
   // double the digits.
-  var lowest = floor + start.precision + 1, offset = 2 * start.precision
-  while not rest.is_empty() {
-    decreases rest.size
+  var lowest = floor + expansion.center_precision + 1
+  while expansion.lower_limit() is some(limit) {
+    decreases expansion.rest.size
 
-    var remaining = lowest
-    for coefficient in rest { remaining = min(remaining, offset + coefficient.valuation) }
-    if remaining > floor { return remaining }
-    lowest = min(lowest, offset + divide_by_linear(edit rest, center).valuation)
+    if limit > floor { return min(lowest, limit) }
+    lowest = min(lowest, expansion.next_term().valuation)
     if lowest <= floor { fail :root_unclear }
-    offset += start.precision
   }
 
   lowest

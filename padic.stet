@@ -320,7 +320,10 @@ fn Padic.moved_to(take self, valuation: Position) -> Padic {
   Padic { ..self, valuation, precision }
 }
 
-fn Padic.moved_left(self, places: Int) -> Padic { @moved_to(@valuation + places) }
+fn Padic.moved_left(take self, places: Int) -> Padic {
+  valuation = @valuation + places
+  @moved_to(valuation)
+}
 
 // Whether the two have the same digits wherever both are known.
 pub fn Padic.agrees_with(self, other: Padic) -> Bool {

@@ -53,7 +53,7 @@ fn Polynomial.fate_of_repeat(self, cluster: Cluster, edit powers: List<Power>?) 
   // To double the digits, the search works out each term a few times, at twice this length.
   if not @is_worth_factoring(prime, 8 * count * cluster.last_term) { return none }
 
-  // If the root is r, the polynomial at r + y is about top * y^count + constant, where the constant
+  // With t = 0 at the root, the polynomial is about top * t^count + constant, where the constant
   // is the p-adic part's value. The other terms have to be too small to reach its known digits.
   // They start as many places above these two as the cluster has digits since other roots left it.
   inexact = @padic_part()
@@ -67,19 +67,21 @@ fn Polynomial.fate_of_repeat(self, cluster: Cluster, edit powers: List<Power>?) 
     return none
   }
 
-  // Every `count` places between the two terms only move y by one, so those are left out.
+  // Every `count` places between the two terms only move t by one, so those are left out.
   scale = @scale_at(start)
   distance = own_scale.term - scale.term
-  constant = inexact.expanded(center, own_scale, 0, reach)[0].moved_left(Int(distance % count))
-  top = @expanded(center, scale, count, cluster.top_valuation() + reach)[count]
+  constant = inexact.terms(center, own_scale, 0, reach)[0].moved_left(Int(distance % count))
+  top = @terms(center, scale, count, cluster.top_valuation() + reach)[count]
   var coefficients = List.filled(count + 1, Coefficient.int(0))
   (coefficients[0], coefficients[count]) = (Coefficient.padic(constant), Coefficient.padic(top))
 
   binomial = Polynomial(coefficients)
   valuations = binomial.valuations(prime)
   singles = binomial.search([Cluster.of_all(prime, valuations)], valuations, _ => none)
-  for y in singles {
-    if distance / count + y.point + y.center.precision > max_digits { return :too_long }
+  for t in singles {
+    if center.precision + distance / count + t.point + t.center.precision > max_digits {
+      return :too_long
+    }
   }
 
   if singles.is_empty() { :lost } else { :parted }
@@ -96,7 +98,7 @@ fn Polynomial.refuse_by_parts(self, start: Padic, scale: Scale) fails Problem {
   (center, prime) = (start.moved_to(0), start.prime)
 
   // One word of the derivative is enough to show that most starts are far from any repeated root.
-  if not @expanded(center, scale, 1, prime.radix.digits_per_word)[1].looks_zero() { return }
+  if not @terms(center, scale, 1, prime.radix.digits_per_word)[1].looks_zero() { return }
   powers = @exact_powers(prime)
   if powers.all(each => each.exponent == 1 or each.factor.coefficients[0].is_exact_zero()) {
     return
@@ -124,6 +126,11 @@ fn Polynomial.refuse_by_parts(self, start: Padic, scale: Scale) fails Problem {
 
   if lowest.power > 1 or not lowest.is_known { fail :root_unclear }
   if lowest.power == 0 { fail :no_root }
+}
+
+// Returns the scaled polynomial's lowest term on the center's disc.
+fn Polynomial.lowest_term(self, center: Padic, scale: Scale) -> LowestTerm fails Problem {
+  LowestTerm.among(@low_terms(center, scale, @coefficients.size - 1, center.precision + 1))
 }
 
 // Returns none if the two parts' known digits may cancel.

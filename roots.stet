@@ -84,9 +84,9 @@ fn Polynomial.lift_alone(self, start: Start, precision: Position, is_only_factor
   var slope = start.slope
   if not is_only_factor {
     center = digits.moved_to(0)
-    around = @expanded(center, scale, 1, start.slope + center.precision + 1)
-    slope = around[1].valuation
-    if around[0].valuation < slope + center.precision { fail :no_root }
+    terms = @terms(center, scale, 1, start.slope + center.precision + 1)
+    if terms[0].valuation < terms[1].valuation { fail :no_root }
+    slope = terms[1].valuation - center.precision
   }
 
   @refine(Disc { scale, slope, margin: 1 }, digits, precision)

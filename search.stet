@@ -105,10 +105,11 @@ fn Polynomial.split(self, take cluster: Cluster, valuations: [Position?]) -> Lis
   // No term is as much as `count` below the last, but the lowest may be nearly that far.
   working = min(2 * max(cluster.last_term - cluster.count, 8), cluster.last_term) + 1
   terms = @low_terms(cluster.center, scale, cluster.count, working)
-  lowest = terms.map(term => term.valuation).min() else panic("there are terms")
+  lowest_term = LowestTerm.among(terms)
+  lowest = Int(lowest_term.valuation)
 
   // The other roots have left, so this one needs no next digit, and that may not be known.
-  if terms.find_last_where(term => term.valuation == lowest) == 1 and not terms[1].looks_zero() {
+  if lowest_term.power == 1 and lowest_term.is_known {
     return [Cluster { ..cluster, count: 1, last_term: lowest }]
   }
 
@@ -131,8 +132,8 @@ fn Polynomial.narrowed(self, take cluster: Cluster, scale: Scale) -> Cluster fai
   (position, count) = (cluster.center.precision, cluster.count)
   mean = @mean(cluster, scale) else return cluster
   working = cluster.last_term + count * position
-  valuations = @expanded(mean, scale, count, working).map(each => some(each.valuation))
-  shared = first_crossing(valuations) else panic("there are lower terms")
+  valuations = @terms(mean, scale, count, working).map(term => some(term.valuation))
+  shared = mean.precision + (first_crossing(valuations) else panic("there are lower terms"))
   last_term = cluster.last_term + count * (shared - position)
   Cluster { ..cluster, center: mean.with_precision(shared), last_term }
 }

@@ -37,13 +37,24 @@ fn Polynomial.scaled_coefficient(
   scale: Scale,
   working: Position,
 ) -> Padic fails Problem {
-  coefficient = @coefficients.get(power) else return Padic.zero(prime, working)
+  coefficient = @coefficients[power]
   shift = scale.shift(power)
   end = working - shift
   if coefficient.is_exact_zero() or end < -max_position { return Padic.zero(prime, working) }
 
   digits = @digits_below(power, prime, Int(min(end, max_position)))
   digits.moved_to(Int(digits.valuation + shift))
+}
+
+// Returns the scaled polynomial's first `count` coefficients.
+fn Polynomial.scaled_coefficients(
+  self,
+  count: Size,
+  prime: Prime,
+  scale: Scale,
+  working: Position,
+) -> List<Padic> fails Problem {
+  List.filled_by(count, power => @scaled_coefficient(power, prime, scale, working))
 }
 
 // Returns how far the scaled polynomial's coefficients are all known, up to `wanted`.
@@ -58,21 +69,59 @@ fn Polynomial.known_precision(self, scale: Scale, wanted: Int) -> Int {
   known
 }
 
-// Returns the scaled polynomial's coefficients in powers of x - center, up to that of `last`. They
-// have the `working` precision, if they're known that far.
-fn Polynomial.expanded(
-  self,
-  center: Padic,
-  scale: Scale,
-  last: Size,
-  working: Position,
-) -> List<Padic> fails Problem {
-  size = if center.looks_zero() { last + 1 } else { @coefficients.size }
-  var rest = List.filled_by(size, power => @scaled_coefficient(power, center.prime, scale, working))
-  if center.looks_zero() { return rest }
+// Gives a scaled polynomial's terms one at a time, since each takes a division by x - a.
+type Expansion {
+  // What's left of the polynomial after those divisions.
+  rest: List<Padic>,
 
-  exact_center = center.with_precision(working)
-  List.filled_by(last + 1, _ => divide_by_linear(edit rest, exact_center))
+  // This is a, the exact number that has zeros above the center's digits.
+  origin: Padic,
+  center_precision: Position,
+
+  // The next term is g[power].
+  power: Size = 0,
+}
+
+// The work is done to the `working` precision, as far as the coefficients are known.
+fn Polynomial.expansion(self, center: Padic, scale: Scale, working: Position) -> Expansion
+    fails Problem {
+  Expansion {
+    rest: @scaled_coefficients(@coefficients.size, center.prime, scale, working),
+    origin: center.with_precision(working),
+    center_precision: center.precision,
+  }
+}
+
+fn Expansion.next_term(edit self) -> Padic fails Problem {
+  term = divide_by_linear(edit @rest, @origin).moved_left(@power * @center_precision)
+  @power += 1
+  term
+}
+
+// Returns a lower limit on the valuations of all the terms that are left, if any are.
+fn Expansion.lower_limit(self) -> Int? {
+  lowest = try @rest.min_by(coefficient => coefficient.valuation)
+  lowest.valuation + @power * @center_precision
+}
+
+// Returns the scaled polynomial's terms g0, g1, ..., g[last] on the center's disc.
+fn Polynomial.terms(self, center: Padic, scale: Scale, last: Size, working: Position) -> List<Padic>
+    fails Problem {
+  require center.valuation == 0
+
+  // A center with no digits makes x the same as t, so the later coefficients needn't be read.
+  if center.looks_zero() {
+    return @scaled_coefficients(last + 1, center.prime, scale, working)
+  }
+
+  var expansion = @expansion(center, scale, working)
+  List.filled_by(last + 1, _ => expansion.next_term())
+}
+
+// The term g[i] ends in i times as many zeros as the center has digits. Returns the last i, up to
+// `last`, for which it can have another digit below `position`.
+fn last_term_below(position: Position, center: Padic, last: Size) -> Size {
+  if center.precision == 0 { last } else { min(last, (position - 1) / center.precision) }
 }
 
 // Returns enough of the terms g0, g1, ..., g[last] on the center's disc to hold all the lowest,
@@ -85,11 +134,8 @@ fn Polynomial.low_terms(
   last: Size,
   take working: Position,
 ) -> List<Padic> fails Problem {
-  position = center.precision
   loop {
-    reached = if position == 0 { last } else { min(last, (working - 1) / position) }
-    around = @expanded(center, scale, reached, working)
-    terms = List.filled_by(around.size, at => around[at].moved_left(at * position))
+    terms = @terms(center, scale, last_term_below(working, center, last), working)
     if terms.any(term => term.valuation < working) { return terms }
     working *= 2
   }
@@ -99,12 +145,13 @@ fn Polynomial.low_terms(
 // valuation may be higher.
 data LowestTerm { valuation: i128, power: Size, is_known: Bool }
 
-// Returns the scaled polynomial's lowest term on the center's disc.
-fn Polynomial.lowest_term(self, center: Padic, scale: Scale) -> LowestTerm fails Problem {
-  terms = @low_terms(center, scale, @coefficients.size - 1, center.precision + 1)
-  valuation = terms.map(term => term.valuation).min() else panic("there are terms")
-  power = terms.find_last_where(term => term.valuation == valuation) else panic("one is the lowest")
-  LowestTerm { valuation, power, is_known: not terms[power].looks_zero() }
+fn LowestTerm.among(terms: [Padic]) -> LowestTerm {
+  var power = 0
+  for at, term in terms {
+    if term.valuation <= terms[power].valuation { power = at }
+  }
+
+  LowestTerm { valuation: terms[power].valuation, power, is_known: not terms[power].looks_zero() }
 }
 
 // Divides a polynomial by x - center, and returns the remainder, which is its value there.
