@@ -36,61 +36,104 @@ fn Polynomial.padic_part(self) -> Polynomial {
   Polynomial(@coefficients.map(each => if each is :padic(_) { each } else { Coefficient.int(0) }))
 }
 
+// Lists
+
 // What the p-adic part does to a repeated root of the exact part.
 type Fate =
   | lost      // The roots that take its place all lie in extensions.
   | parted    // Some are p-adic, so the list has to reach the digit where they differ.
   | too_long  // That would take over max_digits.
 
-// Returns none unless the cluster is a repeated root of the exact part, and has digits enough to
-// tell its fate. It fails if that leaves the list unclear. `powers` keeps the exact part's, once
-// they're needed.
-fn Polynomial.fate_of_repeat(self, cluster: Cluster, edit powers: List<Power>?) -> Fate?
+// Splits a cluster, in order, as `search` does, but stops at each repeated root of the exact part.
+// One that's lost is left out, and one that's parted is returned as a cluster of several roots.
+fn Polynomial.settle_repeats(self, take all: Cluster, valuations: [Position?]) -> List<Cluster>
     fails Problem {
-  (center, count, prime) = (cluster.center, cluster.count, cluster.center.prime)
-  if center.looks_zero() { return none }
-
-  // To double the digits, the search works out each term a few times, at twice this length.
-  if not @is_worth_factoring(prime, 8 * count * cluster.last_term) { return none }
-
-  // With t = 0 at the root, the polynomial is about top * t^count + constant, where the constant
-  // is the p-adic part's value. The other terms have to be too small to reach its known digits.
-  // They start as many places above these two as the cluster has digits since other roots left it.
-  inexact = @padic_part()
-  own_scale = Scale.at(cluster.point, inexact.valuations(prime)) else return none
-  reach = center.precision - cluster.parted_at
-  if inexact.known_precision(own_scale, reach) == reach { return none }
-
-  if powers is none { powers = @exact_powers(prime) }
-  start = cluster.start().digits
-  if powers?.any(each => each.exponent == count and each.factor.has_one_root(start)) != true {
-    return none
-  }
-
-  // Every `count` places between the two terms only move t by one, so those are left out.
-  scale = @scale_at(start)
-  distance = own_scale.term - scale.term
-  constant = inexact.terms(center, own_scale, 0, reach)[0].moved_left(Int(distance % count))
-  top = @terms(center, scale, count, cluster.top_valuation() + reach)[count]
-  var coefficients = List.filled(count + 1, Coefficient.int(0))
-  (coefficients[0], coefficients[count]) = (Coefficient.padic(constant), Coefficient.padic(top))
-
-  binomial = Polynomial(coefficients)
-  valuations = binomial.valuations(prime)
-  singles = binomial.search([Cluster.of_all(prime, valuations)], valuations, _ => none)
-  for t in singles {
-    if center.precision + distance / count + t.point + t.center.precision > max_digits {
-      return :too_long
+  var pending: List<Cluster> = [all], found = List<Cluster>()
+  var exact = ExactFactors { polynomial: self }, is_too_long = false
+  while pending.pop() is some(cluster) {
+    match @fate_of_repeat(cluster, edit exact) {
+      some(:lost) => {}
+      some(:too_long) => is_too_long = true
+      none if cluster.count > 1 => pending.append(@split(cluster, valuations).reversed())
+      none | some(:parted) => found.push(cluster)
     }
   }
 
-  if singles.is_empty() { :lost } else { :parted }
+  // This waits until the end, since a list that's also unclear is refused as that.
+  if is_too_long { fail :out_of_range }
+  found
+}
+
+// Returns none unless the cluster is a repeated root of the exact part, and has digits enough to
+// tell its fate. It fails if that leaves the list unclear.
+fn Polynomial.fate_of_repeat(self, cluster: Cluster, edit exact: ExactFactors) -> Fate?
+    fails Problem {
+  if cluster.count < 2 or cluster.center.looks_zero() { return none }
+  if not @is_worth_factoring(cluster.center.prime, cluster.cost_of_doubling()) { return none }
+  if not @is_close_enough(cluster) or not exact.have_repeat_at(cluster) { return none }
+  @binomial_at(cluster).fate(cluster.center.prime)
+}
+
+// Returns about how many digits the search works out to double a cluster's. That takes each term
+// some four times, at twice the last one's length.
+fn Cluster.cost_of_doubling(self) -> Int { 4 * @count * 2 * @last_term }
+
+// The factors of a polynomial's exact part. Most searches never need them, so they're found the
+// first time that one does.
+type ExactFactors { polynomial: read Polynomial, powers: List<Power>? = none }
+
+// Whether the cluster's disc has a root that's repeated as often as the cluster has roots.
+fn ExactFactors.have_repeat_at(edit self, cluster: Cluster) -> Bool fails Problem {
+  if @powers is none { @powers = @polynomial.exact_powers(cluster.center.prime) }
+  start = cluster.start().digits
+  @powers?.any(each => each.exponent == cluster.count and each.factor.has_one_root(start)) == true
 }
 
 fn Polynomial.has_one_root(self, start: Padic) -> Bool fails Problem {
   _ = @isolate(start) catch :no_root | :root_unclear { return false }
   true
 }
+
+// Around a root that's repeated n times in the exact part, the polynomial is about g0 + g[n] t^n,
+// where g0 is the p-adic part's value. Every n places between those two terms only move t by one,
+// so they're left out, and a digit of t stands for the root's digit that's `offset` places higher.
+data Binomial { polynomial: Polynomial, offset: i128 }
+
+// The other terms start this many places above the binomial's. It's how many digits the cluster has
+// gained since other roots left it.
+fn Cluster.reach(self) -> Int { @center.precision - @parted_at }
+
+// Whether those other terms are too small to reach the known digits of the p-adic part's value.
+fn Polynomial.is_close_enough(self, cluster: Cluster) -> Bool {
+  inexact = @padic_part()
+  scale = Scale.at(cluster.point, inexact.valuations(cluster.center.prime)) else return false
+  inexact.known_precision(scale, cluster.reach()) < cluster.reach()
+}
+
+fn Polynomial.binomial_at(self, cluster: Cluster) -> Binomial fails Problem {
+  (center, count, inexact) = (cluster.center, cluster.count, @padic_part())
+  start = cluster.start().digits
+  (scale, own_scale) = (@scale_at(start), inexact.scale_at(start))
+  distance = own_scale.term - scale.term
+  constant = inexact.terms(center, own_scale, 0, cluster.reach())[0]
+  top = @terms(center, scale, count, cluster.top_valuation() + cluster.reach())[count]
+
+  var coefficients = List.filled(count + 1, Coefficient.int(0))
+  coefficients[0] = :padic(constant.moved_left(Int(distance % count)))
+  coefficients[count] = :padic(top)
+  Binomial { polynomial: Polynomial(coefficients), offset: center.precision + distance / count }
+}
+
+// Fails if the binomial's known digits don't settle its roots.
+fn Binomial.fate(self, prime: Prime) -> Fate fails Problem {
+  valuations = @polynomial.valuations(prime)
+  roots = @polynomial.search([Cluster.of_all(prime, valuations)], valuations)
+  if roots.is_empty() { return :lost }
+  if roots.any(t => @offset + t.point + t.center.precision > max_digits) { return :too_long }
+  :parted
+}
+
+// Lifts
 
 // Fails as `isolate` would, if the exact part has a repeated root and the two parts' own terms show
 // that the start can't be lifted. Otherwise it leaves the start to `isolate`.

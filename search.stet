@@ -51,43 +51,31 @@ fn Polynomial.single_out_roots(self, prime: Prime) -> List<Cluster> fails Proble
   if @coefficients.last() is some(:padic(top)) and top.looks_zero() { fail :root_unclear }
 
   valuations = @valuations(prime)
-  everything = Cluster.of_all(prime, valuations)
 
   // Roots that only far digits part are left for last, so that a refusal doesn't wait for them.
-  var exact_powers: List<Power>? = none
-  found = @search([everything], valuations, cluster => @fate_of_repeat(cluster, edit exact_powers))
-  for cluster in found {
-    if cluster.count > 1 and @fate_of_repeat(cluster, edit exact_powers) == :too_long {
-      fail :out_of_range
-    }
-  }
-
-  @search(found, valuations, _ => none)
+  @search(@settle_repeats(Cluster.of_all(prime, valuations), valuations), valuations)
 }
 
-// Splits the clusters, in order, until each has one root or a known fate.
-fn Polynomial.search(
-  self,
-  take pending: List<Cluster>,
-  valuations: [Position?],
-  fate: fn(Cluster) -> Fate? fails Problem,
-) -> List<Cluster> fails Problem {
+// Splits the clusters, in order, until each has one root.
+fn Polynomial.search(self, take pending: List<Cluster>, valuations: [Position?]) -> List<Cluster>
+    fails Problem {
   var found = List<Cluster>()
   pending.reverse()
   while pending.pop() is some(cluster) {
     match cluster.count {
       0 => {}
       1 => found.push(cluster)
-      else => match fate(cluster) {
-        some(:lost) => {}
-        some(:parted | :too_long) => found.push(cluster)
-        none => pending.append(@split(cluster, valuations).reversed())
-      }
+      else => pending.append(@split(cluster, valuations).reversed())
     }
   }
 
   found
 }
+
+// A split starts with at least this many digits, unless fewer are sure to be enough. In a small
+// base they fit in one word, so fewer would save nothing and might take more rounds of doubling.
+// This only affects the time.
+const min_split_digits = 16
 
 // Returns the smaller clusters that a cluster's p-adic roots lie in, in order.
 fn Polynomial.split(self, take cluster: Cluster, valuations: [Position?]) -> List<Cluster>
@@ -103,7 +91,8 @@ fn Polynomial.split(self, take cluster: Cluster, valuations: [Position?]) -> Lis
   scale = Scale.at(cluster.point, valuations) else panic("the polynomial isn't zero")
 
   // No term is as much as `count` below the last, but the lowest may be nearly that far.
-  working = min(2 * max(cluster.last_term - cluster.count, 8), cluster.last_term) + 1
+  working =
+    min(max(2 * (cluster.last_term - cluster.count), min_split_digits), cluster.last_term) + 1
   terms = @low_terms(cluster.center, scale, cluster.count, working)
   lowest_term = LowestTerm.among(terms)
   lowest = Int(lowest_term.valuation)
