@@ -15,14 +15,15 @@ pub fn Polynomial.lift_root(self, start: Padic, precision: Position) -> Padic fa
   if not @is_in_base(start.prime) { panic("a coefficient and the start have different primes") }
 
   if @coefficients.any(each => each is :integer(_)) {
-    @converted(start.prime).lift(start, precision)
+    converted = @converted(start.prime)
+    converted.lift(converted.isolate_beside_repeats(start), start, precision)
   } else {
-    @lift(start, precision)
+    @lift(@isolate_beside_repeats(start), start, precision)
   }
 }
 
-fn Polynomial.lift(self, start: Padic, precision: Position) -> Padic fails Problem {
-  disc = @isolate(start)
+// Returns the one root in the start's disc.
+fn Polynomial.lift(self, disc: Disc, start: Padic, precision: Position) -> Padic fails Problem {
   if not start.looks_zero() { return @refine(disc, start, precision) }
 
   // Newton's method works on every position from the start's valuation up, and there may be any
@@ -59,18 +60,19 @@ data Disc {
 // Fails unless the start's disc has exactly one root, whatever the coefficients' unknown digits
 // are.
 fn Polynomial.isolate(self, start: Padic) -> Disc fails Problem {
-  scale = Scale.at(start.valuation, @valuations(start.prime)) else fail :root_unclear
-  moved = start.moved_to(0)
-  var working = moved.precision + 1, may_factor = not start.looks_zero()
-  loop {
-    // At a root that's repeated m times, m terms end in m times as many zeros as the start has
-    // digits.
-    if may_factor and @is_worth_factoring(start.prime, working / moved.precision * working) {
-      @refuse_by_parts(start, scale)
-      may_factor = false
-    }
+  center = start.moved_to(0)
+  @examine_until_settled(center, @scale_at(start), center.precision + 1)
+}
 
-    if @examine(moved, scale, working) is some(disc) { return disc }
+// Doubles the `working` precision for as long as `examine` needs more.
+fn Polynomial.examine_until_settled(
+  self,
+  center: Padic,
+  scale: Scale,
+  take working: Position,
+) -> Disc fails Problem {
+  loop {
+    if @examine(center, scale, working) is some(disc) { return disc }
     working *= 2
   }
 }

@@ -23,7 +23,7 @@ fn Polynomial.is_worth_factoring(self, prime: Prime, digits: Int) -> Bool {
 fn Polynomial.exact_powers(self, prime: Prime) -> List<Power> fails Problem {
   exact = @exact_part()
   if exact.coefficients.all(each => each.is_exact_zero()) { return [] }
-  exact.without_repeats(prime).1
+  exact.factored(prime).powers
 }
 
 fn Polynomial.exact_part(self) -> Polynomial {
@@ -134,6 +134,25 @@ fn Binomial.fate(self, prime: Prime) -> Fate fails Problem {
 }
 
 // Lifts
+
+// This is `isolate` for any polynomial and start that a caller may give. At a root that's repeated
+// m times, m terms end in m times as many zeros as the start has digits. So once factoring would
+// cost less than examining those, it tries that.
+fn Polynomial.isolate_beside_repeats(self, start: Padic) -> Disc fails Problem {
+  scale = Scale.at(start.valuation, @valuations(start.prime)) else fail :root_unclear
+  center = start.moved_to(0)
+  var working = center.precision + 1
+  if not start.looks_zero() {
+    while not @is_worth_factoring(start.prime, working / center.precision * working) {
+      if @examine(center, scale, working) is some(disc) { return disc }
+      working *= 2
+    }
+
+    @refuse_by_parts(start, scale)
+  }
+
+  @examine_until_settled(center, scale, working)
+}
 
 // Fails as `isolate` would, if the exact part has a repeated root and the two parts' own terms show
 // that the start can't be lifted. Otherwise it leaves the start to `isolate`.

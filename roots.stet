@@ -12,11 +12,11 @@ pub data Root { value: Padic, multiplicity: Size }
 pub fn Polynomial.roots(self, prime: Prime, precision: Position) -> List<Root> fails Problem {
   if not @is_in_base(prime) { panic("a coefficient has a different prime") }
 
-  (distinct, powers) = @without_repeats(prime)
-  starts = distinct.single_out_roots(prime).map(cluster => cluster.start())
+  factored = @factored(prime)
+  starts = factored.distinct.single_out_roots(prime).map(cluster => cluster.start())
 
   // The last root reaches furthest to the right, so if it's too long, no other is lifted in vain.
-  starts.reversed().map(start => lift_in_factor(powers, start, precision)).reversed()
+  starts.reversed().map(start => factored.lift(start, precision)).reversed()
 }
 
 // The digits that single out a root. Unless they're all zero, `slope` is the valuation there of the
@@ -25,10 +25,13 @@ data Start { digits: Padic, slope: Position }
 
 data Power { factor: Polynomial, exponent: Size }
 
-// Returns a polynomial that has each of the roots once, and the powers whose product has them as
-// often as this one does. With a p-adic coefficient, only 0 can be sure to be a repeated root, so
-// it's left to the search to refuse any other.
-fn Polynomial.without_repeats(self, prime: Prime) -> (Polynomial, List<Power>) fails Problem {
+// A polynomial's roots, sorted by their multiplicity. `distinct` has each of them once, and the
+// product of the `powers` has them as often as the polynomial does.
+data Factored { distinct: Polynomial, powers: List<Power> }
+
+// With a p-adic coefficient, only 0 can be sure to be a repeated root, so it's left to the search
+// to refuse any other.
+fn Polynomial.factored(self, prime: Prime) -> Factored fails Problem {
   top = @coefficients.find_last_where(each => not each.is_exact_zero()) else fail :root_unclear
   zeros = @coefficients.find_where(each => not each.is_exact_zero()) else panic("the top isn't 0")
   var rest = Polynomial(@coefficients[zeros..top + 1]), powers = List<Power>()
@@ -51,7 +54,7 @@ fn Polynomial.without_repeats(self, prime: Prime) -> (Polynomial, List<Power>) f
   }
 
   if zeros > 0 { rest.coefficients.insert(0, :int(0)) }
-  (rest.converted(prime), powers)
+  Factored { distinct: rest.converted(prime), powers }
 }
 
 fn of_integers(coefficients: [Integer]) -> Polynomial {
@@ -63,31 +66,37 @@ fn of_integers(coefficients: [Integer]) -> Polynomial {
 }
 
 // The start singles out one root, so only one factor has a root that ends in its digits.
-fn lift_in_factor(powers: [Power], start: Start, precision: Position) -> Root fails Problem {
-  wanted = max(precision, start.digits.precision)
-  for power in powers {
-    value = power.factor.lift_alone(start, wanted, powers.size == 1) catch :no_root { continue }
+fn Factored.lift(self, start: Start, precision: Position) -> Root fails Problem {
+  for power in @powers {
+    disc = @disc_in(power.factor, start) else continue
+    value = power.factor.lift(disc, start.digits, max(precision, start.digits.precision))
     return Root { value, multiplicity: power.exponent }
   }
 
   panic("each root belongs to a factor")
 }
 
-// This is `lift` for one of the factors. It doesn't look for a second root near the start, which
-// the search has ruled out, since that takes a term for each root that's close.
-fn Polynomial.lift_alone(self, start: Start, precision: Position, is_only_factor: Bool) -> Padic
-    fails Problem {
-  digits = start.digits
-  if digits.looks_zero() { return @lift(digits, precision) }
-
-  scale = @scale_at(digits)
-  var slope = start.slope
-  if not is_only_factor {
-    center = digits.moved_to(0)
-    terms = @terms(center, scale, 1, start.slope + center.precision + 1)
-    if terms[0].valuation < terms[1].valuation { fail :no_root }
-    slope = terms[1].valuation - center.precision
+// This is `isolate` for one of the factors, and returns none if the root is another's. Where it
+// can, it doesn't look for a second root near the start, which the search has ruled out.
+fn Factored.disc_in(self, factor: Polynomial, start: Start) -> Disc? fails Problem {
+  if start.digits.looks_zero() {
+    return factor.isolate(start.digits) catch :no_root { return none }
   }
 
-  @refine(Disc { scale, slope, margin: 1 }, digits, precision)
+  // A sole factor is the polynomial that was searched, so its slope is known already.
+  scale = factor.scale_at(start.digits)
+  slope = if @powers.size == 1 { start.slope } else { try factor.slope_at_root(start, scale) }
+
+  // The search showed that g1 is below all the later terms, so they're at least 1 above it. A wider
+  // margin would save steps of Newton's method, but finding it takes a term for each close root.
+  Disc { scale, slope, margin: 1 }
+}
+
+// Returns the valuation of a factor's scaled derivative at the start's root, or none if the factor
+// doesn't have that root.
+fn Polynomial.slope_at_root(self, start: Start, scale: Scale) -> Position? fails Problem {
+  center = start.digits.moved_to(0)
+  terms = @terms(center, scale, 1, start.slope + center.precision + 1)
+  if terms[0].valuation < terms[1].valuation { return none }
+  terms[1].valuation - center.precision
 }
