@@ -16,7 +16,7 @@ part of padic
 //
 // An answer of zeros doesn't prove that a root ends in x's digits. `lift_root` finds that out.
 pub fn Polynomial.value_at(self, x: Padic) -> Padic fails Problem {
-  if not @is_in_base(x.prime) { panic("a coefficient and the value have different primes") }
+  if @has_other_prime(x.prime) { panic("a coefficient and the value have different primes") }
 
   // A coefficient's first unknown digit is moved by the power of x that it multiplies.
   var precision = x.precision
@@ -30,16 +30,17 @@ pub fn Polynomial.value_at(self, x: Padic) -> Padic fails Problem {
     else return Padic.zero(x.prime, precision)
 
   // The constant is kept apart, since it may lie any distance to the right of the other terms.
-  var others = Polynomial(@coefficients[..top + 1])
-  constant = replace(edit others.coefficients[0], :int(0))
-  sum = others.sum_of_terms(x, precision)
-  sum.add(constant.digits_below(x.prime, sum.precision))
+  var others = List.filled(top + 1, CoefficientInBase.int(0))
+  for power in 1..=top { others[power] = @coefficients[power].in_base(x.prime) }
+  sum = PolynomialInBase { prime: x.prime, coefficients: others }.sum_of_terms(x, precision)
+  sum.add(@coefficients[0].to_padic(x.prime, sum.precision))
 }
 
 // Returns the value of a polynomial whose constant is 0, up to `precision` if x determines it that
 // far. The coefficients have to.
-fn Polynomial.sum_of_terms(self, x: Padic, precision: Position) -> Padic fails Problem {
-  scale = Scale.at(x.valuation, @valuations(x.prime)) else return Padic.zero(x.prime, precision)
+fn PolynomialInBase.sum_of_terms(self, x: Padic, precision: Position) -> Padic fails Problem {
+  if @is_exact_zero() { return Padic.zero(x.prime, precision) }
+  scale = @scale_at(x.valuation)
   if precision <= scale.term { return Padic.zero(x.prime, precision) }
 
   center = x.moved_to(0)
@@ -50,14 +51,14 @@ fn Polynomial.sum_of_terms(self, x: Padic, precision: Position) -> Padic fails P
 
 // This is Horner's rule on blocks of terms, which share the low powers of x. A short coefficient is
 // cheap to multiply by, so degree n takes about 2 sqrt(n) long products, and not n.
-fn Polynomial.scaled_value(self, x: Padic, scale: Scale) -> Padic fails Problem {
+fn PolynomialInBase.scaled_value(self, x: Padic, scale: Scale) -> Padic fails Problem {
   block = @coefficients.size.isqrt()
   var powers: List<Padic> = [Padic.from_int(x.prime, 1, x.precision)]
   for at in 0..block { powers.push(powers[at].mul(x)) }
 
   var sum = Padic.zero(x.prime, x.precision)
   for power, coefficient in reverse @coefficients {
-    c = @scaled_coefficient(power, x.prime, scale, x.precision)
+    c = @scaled_coefficient(power, scale, x.precision)
     factor = powers[power % block]
 
     // A negative integer's digits never end, so it's the opposite that's short.
@@ -76,8 +77,12 @@ fn Polynomial.scaled_value(self, x: Padic, scale: Scale) -> Padic fails Problem 
 // Returns how far the center's digits determine the scaled polynomial's value, up to `wanted`. That
 // has no digits after the point, so it's at least as far as the center is known. It's seldom much
 // further, though `wanted` may be, so the digits beyond are tried a few at a time.
-fn Polynomial.determined_precision(self, center: Padic, scale: Scale, wanted: i128) -> Position
-    fails Problem {
+fn PolynomialInBase.determined_precision(
+  self,
+  center: Padic,
+  scale: Scale,
+  wanted: i128,
+) -> Position fails Problem {
   var determined = center.precision, extra = 1
   while determined < wanted {
     determined = @shared_precision(center, scale, extra)
@@ -90,7 +95,7 @@ fn Polynomial.determined_precision(self, center: Padic, scale: Scale, wanted: i1
 
 // Returns the lowest position at which two of the scaled polynomial's values on the center's disc
 // may differ, looking only `extra` places beyond the center's precision.
-fn Polynomial.shared_precision(self, center: Padic, scale: Scale, extra: Position) -> Position
+fn PolynomialInBase.shared_precision(self, center: Padic, scale: Scale, extra: Position) -> Position
     fails Problem {
   var shared = center.precision + extra
   last = last_term_below(shared, center, @coefficients.size - 1)

@@ -12,37 +12,35 @@ part of padic
 // there's none, and with `root_unclear` if they don't single out one simple root.
 pub fn Polynomial.lift_root(self, start: Padic, precision: Position) -> Padic fails Problem {
   // As a `require`, this would draw a warning in every program that calls it.
-  if not @is_in_base(start.prime) { panic("a coefficient and the start have different primes") }
+  if @has_other_prime(start.prime) { panic("a coefficient and the start have different primes") }
 
-  if @coefficients.any(each => each is :integer(_)) {
-    converted = @converted(start.prime)
-    converted.lift(converted.isolate_beside_repeats(start), start, precision)
-  } else {
-    @lift(@isolate_beside_repeats(start), start, precision)
-  }
+  in_base = PolynomialInBase(start.prime, @coefficients)
+  if in_base.is_exact_zero() { fail :root_unclear }
+  in_base.lift(in_base.isolate_beside_repeats(self, start), start, precision)
 }
 
 // Returns the one root in the start's disc.
-fn Polynomial.lift(self, disc: Disc, start: Padic, precision: Position) -> Padic fails Problem {
+fn PolynomialInBase.lift(self, disc: Disc, start: Padic, precision: Position) -> Padic
+    fails Problem {
   if not start.looks_zero() { return @refine(disc, start, precision) }
 
   // Newton's method works on every position from the start's valuation up, and there may be any
   // number of zeros between there and the root's digits.
-  nearer = @lowest_digit_of_root(start.prime, precision)
+  nearer = @lowest_digit_of_root(precision)
   if nearer.looks_zero() { nearer } else { @refine(@isolate(nearer), nearer, precision) }
 }
 
 // If a disc around 0 has just one root, the terms after c0 + c1 x are too small to affect that
 // root's lowest significant digit. Returns that digit, or zeros if it isn't known or isn't below
 // `precision`.
-fn Polynomial.lowest_digit_of_root(self, prime: Prime, precision: Position) -> Padic fails Problem {
+fn PolynomialInBase.lowest_digit_of_root(self, precision: Position) -> Padic fails Problem {
   [constant, linear, ..] = @coefficients else panic("a constant has no simple root")
-  top = constant.valuation(prime) else return Padic.zero(prime, precision)
-  bottom = linear.valuation(prime) else panic("the derivative isn't 0 in the disc")
-  if top - bottom >= precision { return Padic.zero(prime, precision) }
+  top = constant.valuation(@prime) else return Padic.zero(@prime, precision)
+  bottom = linear.valuation(@prime) else panic("the derivative isn't 0 in the disc")
+  if top - bottom >= precision { return Padic.zero(@prime, precision) }
 
-  dividend = constant.digits_below(prime, min(top + 1, max_position))
-  dividend.div(linear.digits_below(prime, bottom + 1)).neg()
+  dividend = constant.digits_below(@prime, min(top + 1, max_position))
+  dividend.div(linear.digits_below(@prime, bottom + 1)).neg()
 }
 
 // What's known of a scaled polynomial on a disc that has exactly one of its roots.
@@ -59,13 +57,13 @@ data Disc {
 
 // Fails unless the start's disc has exactly one root, whatever the coefficients' unknown digits
 // are.
-fn Polynomial.isolate(self, start: Padic) -> Disc fails Problem {
+fn PolynomialInBase.isolate(self, start: Padic) -> Disc fails Problem {
   center = start.moved_to(0)
-  @examine_until_settled(center, @scale_at(start), center.precision + 1)
+  @examine_until_settled(center, @scale_at(start.valuation), center.precision + 1)
 }
 
 // Doubles the `working` precision for as long as `examine` needs more.
-fn Polynomial.examine_until_settled(
+fn PolynomialInBase.examine_until_settled(
   self,
   center: Padic,
   scale: Scale,
@@ -79,7 +77,8 @@ fn Polynomial.examine_until_settled(
 
 // Compares the terms g0, g1, ... as far as the `working` precision. It returns none if they're all
 // zero that far, which can't stay so as it grows unless the polynomial is exactly zero.
-fn Polynomial.examine(self, center: Padic, scale: Scale, working: Position) -> Disc? fails Problem {
+fn PolynomialInBase.examine(self, center: Padic, scale: Scale, working: Position) -> Disc?
+    fails Problem {
   var expansion = @expansion(center, scale, working)
   constant = expansion.next_term()
   linear = expansion.next_term()
@@ -112,7 +111,8 @@ fn higher_terms(take expansion: Expansion, floor: Int) -> Int fails Problem {
 }
 
 // Lifts the disc's root from a start that has a significant digit.
-fn Polynomial.refine(self, disc: Disc, start: Padic, precision: Position) -> Padic fails Problem {
+fn PolynomialInBase.refine(self, disc: Disc, start: Padic, precision: Position) -> Padic
+    fails Problem {
   if precision <= start.precision { return start.truncate(precision) }
 
   // A coefficient's first unknown digit changes its term, and the root by that over the slope.
@@ -138,7 +138,7 @@ fn Polynomial.refine(self, disc: Disc, start: Padic, precision: Position) -> Pad
 }
 
 // Returns the root up to `precision`, which the disc's margin has to put within reach of one step.
-fn Polynomial.newton_step(self, disc: Disc, root: Padic, precision: Position) -> Padic
+fn PolynomialInBase.newton_step(self, disc: Disc, root: Padic, precision: Position) -> Padic
     fails Problem {
   working = precision + disc.slope
 
@@ -148,11 +148,11 @@ fn Polynomial.newton_step(self, disc: Disc, root: Padic, precision: Position) ->
   // The value's low digits cancel, so the derivative that divides it needs that many fewer.
   rough_guess = guess.truncate(working - root.precision)
   degree = @coefficients.size - 1
-  var value = @scaled_coefficient(degree, root.prime, disc.scale, working)
+  var value = @scaled_coefficient(degree, disc.scale, working)
   var slope = copy value
   for power in reverse 0..degree {
     if power < degree - 1 { slope = slope.mul(rough_guess).add(value) }
-    value = value.mul(guess).add(@scaled_coefficient(power, root.prime, disc.scale, working))
+    value = value.mul(guess).add(@scaled_coefficient(power, disc.scale, working))
   }
 
   guess.sub(value.div(slope)).truncate(precision)

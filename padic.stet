@@ -321,6 +321,7 @@ fn Padic.moved_to(take self, valuation: Position) -> Padic {
 }
 
 fn Padic.moved_left(take self, places: Int) -> Padic {
+  if places == 0 { return self }
   valuation = @valuation + places
   @moved_to(valuation)
 }

@@ -10,10 +10,10 @@ pub data Root { value: Padic, multiplicity: Size }
 // It fails with `root_unclear` for the zero polynomial, and if the known digits of p-adic
 // coefficients don't settle the list.
 pub fn Polynomial.roots(self, prime: Prime, precision: Position) -> List<Root> fails Problem {
-  if not @is_in_base(prime) { panic("a coefficient has a different prime") }
+  if @has_other_prime(prime) { panic("a coefficient has a different prime") }
 
   factored = @factored(prime)
-  starts = factored.distinct.single_out_roots(prime).map(cluster => cluster.start())
+  starts = factored.distinct.single_out_roots(self).map(cluster => cluster.start())
 
   // The last root reaches furthest to the right, so if it's too long, no other is lifted in vain.
   starts.reversed().map(start => factored.lift(start, precision)).reversed()
@@ -23,46 +23,51 @@ pub fn Polynomial.roots(self, prime: Prime, precision: Position) -> List<Root> f
 // scaled polynomial's derivative.
 data Start { digits: Padic, slope: Position }
 
-data Power { factor: Polynomial, exponent: Size }
+data Power { factor: PolynomialInBase, exponent: Size }
 
 // A polynomial's roots, sorted by their multiplicity. `distinct` has each of them once, and the
 // product of the `powers` has them as often as the polynomial does.
-data Factored { distinct: Polynomial, powers: List<Power> }
+data Factored { distinct: PolynomialInBase, powers: List<Power> }
 
 // With a p-adic coefficient, only 0 can be sure to be a repeated root, so it's left to the search
 // to refuse any other.
 fn Polynomial.factored(self, prime: Prime) -> Factored fails Problem {
-  top = @coefficients.find_last_where(each => not each.is_exact_zero()) else fail :root_unclear
-  zeros = @coefficients.find_where(each => not each.is_exact_zero()) else panic("the top isn't 0")
-  var rest = Polynomial(@coefficients[zeros..top + 1]), powers = List<Power>()
-  if zeros > 0 {
-    powers.push(Power { factor: Polynomial.of_ints([0, 1]), exponent: zeros })
-  }
-
-  exact = rest.coefficients.filter_map(each => each.to_integer())
-  if exact.size < rest.coefficients.size {
-    powers.push(Power { factor: rest.converted(prime), exponent: 1 })
+  zeros = @coefficients.find_where(each => not each.is_exact_zero()) else fail :root_unclear
+  rest = without_outer_zeros(@coefficients)
+  var factored = if rest.any(each => each is :padic(_)) {
+    factor = PolynomialInBase(prime, rest)
+    Factored { distinct: factor, powers: [Power { factor, exponent: 1 }] }
   } else {
-    sorted = factors.by_multiplicity(exact)
-    rest = of_integers(sorted.distinct)
-    for each in sorted.factors {
-      powers.push(Power {
-        factor: of_integers(each.coefficients).converted(prime),
-        exponent: each.multiplicity,
-      })
-    }
+    Factored.of_integers(prime, rest.filter_map(each => each.to_integer()))
   }
 
-  if zeros > 0 { rest.coefficients.insert(0, :int(0)) }
-  Factored { distinct: rest.converted(prime), powers }
+  if zeros > 0 {
+    x = PolynomialInBase { prime, coefficients: [:int(0), :int(1)] }
+    factored.powers.insert(0, Power { factor: x, exponent: zeros })
+    factored.distinct.coefficients.insert(0, :int(0))
+  }
+
+  factored
 }
 
-fn of_integers(coefficients: [Integer]) -> Polynomial {
-  Polynomial(coefficients.map(n => if n.to_int() is some(small) {
-    Coefficient.int(small)
-  } else {
-    :integer(n)
-  }))
+// The top coefficient can't be zero.
+fn Factored.of_integers(prime: Prime, coefficients: [Integer]) -> Factored {
+  from constants
+
+  sorted = factors.by_multiplicity(coefficients)
+  powers = sorted.factors.map(each => Power {
+    factor: PolynomialInBase.of_integers(prime, each.coefficients),
+    exponent: each.multiplicity,
+  })
+
+  Factored { distinct: PolynomialInBase.of_integers(prime, sorted.distinct), powers }
+}
+
+// Leaves out the exact zeros at both ends, which keeps every root but 0.
+fn without_outer_zeros(coefficients: [Coefficient]) -> [Coefficient] {
+  bottom = coefficients.find_where(each => not each.is_exact_zero()) else return []
+  top = coefficients.find_last_where(each => not each.is_exact_zero()) else panic("one isn't 0")
+  coefficients[bottom..top + 1]
 }
 
 // The start singles out one root, so only one factor has a root that ends in its digits.
@@ -78,13 +83,13 @@ fn Factored.lift(self, start: Start, precision: Position) -> Root fails Problem 
 
 // This is `isolate` for one of the factors, and returns none if the root is another's. Where it
 // can, it doesn't look for a second root near the start, which the search has ruled out.
-fn Factored.disc_in(self, factor: Polynomial, start: Start) -> Disc? fails Problem {
+fn Factored.disc_in(self, factor: PolynomialInBase, start: Start) -> Disc? fails Problem {
   if start.digits.looks_zero() {
     return factor.isolate(start.digits) catch :no_root { return none }
   }
 
   // A sole factor is the polynomial that was searched, so its slope is known already.
-  scale = factor.scale_at(start.digits)
+  scale = factor.scale_at(start.digits.valuation)
   slope = if @powers.size == 1 { start.slope } else { try factor.slope_at_root(start, scale) }
 
   // The search showed that g1 is below all the later terms, so they're at least 1 above it. A wider
@@ -94,7 +99,7 @@ fn Factored.disc_in(self, factor: Polynomial, start: Start) -> Disc? fails Probl
 
 // Returns the valuation of a factor's scaled derivative at the start's root, or none if the factor
 // doesn't have that root.
-fn Polynomial.slope_at_root(self, start: Start, scale: Scale) -> Position? fails Problem {
+fn PolynomialInBase.slope_at_root(self, start: Start, scale: Scale) -> Position? fails Problem {
   center = start.digits.moved_to(0)
   terms = @terms(center, scale, 1, start.slope + center.precision + 1)
   if terms[0].valuation < terms[1].valuation { return none }

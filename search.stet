@@ -25,16 +25,6 @@ data Cluster {
   parted_at: Position = 0,
 }
 
-// Takes each coefficient's valuation.
-fn Cluster.of_all(prime: Prime, valuations: [Position?]) -> Cluster {
-  Cluster {
-    center: Padic.zero(prime, 0),
-    point: min(first_crossing(valuations) else 0, -max_position),
-    count: valuations.size - 1,
-    last_term: 0,
-  }
-}
-
 // Returns the valuation of the coefficient of (x - center)^count, which is the same all over the
 // disc.
 fn Cluster.top_valuation(self) -> Int { @last_term - @count * @center.precision }
@@ -44,28 +34,36 @@ fn Cluster.start(self) -> Start fails Problem {
   Start { digits: @center.moved_to(valuation), slope: @last_term - @center.precision }
 }
 
+fn PolynomialInBase.cluster_of_all(self) -> Cluster {
+  degree = @coefficients.size - 1
+  Cluster {
+    center: Padic.zero(@prime, 0),
+    point: min(first_crossing(@valuations(degree)) else 0, -max_position),
+    count: degree,
+    last_term: 0,
+  }
+}
+
 // Returns the widest disc that singles out each p-adic root, in order. The top coefficient can't be
-// an exact zero, and an exact polynomial can't have a repeated root.
-fn Polynomial.single_out_roots(self, prime: Prime) -> List<Cluster> fails Problem {
+// an exact zero, and an exact polynomial can't have a repeated root. `written` is the caller's
+// polynomial.
+fn PolynomialInBase.single_out_roots(self, written: Polynomial) -> List<Cluster> fails Problem {
   // There may be one more root, as far to the right of the point as you like.
   if @coefficients.last() is some(:padic(top)) and top.looks_zero() { fail :root_unclear }
 
-  valuations = @valuations(prime)
-
   // Roots that only far digits part are left for last, so that a refusal doesn't wait for them.
-  @search(@settle_repeats(Cluster.of_all(prime, valuations), valuations), valuations)
+  @search(@settle_repeats(written))
 }
 
 // Splits the clusters, in order, until each has one root.
-fn Polynomial.search(self, take pending: List<Cluster>, valuations: [Position?]) -> List<Cluster>
-    fails Problem {
+fn PolynomialInBase.search(self, take pending: List<Cluster>) -> List<Cluster> fails Problem {
   var found = List<Cluster>()
   pending.reverse()
   while pending.pop() is some(cluster) {
     match cluster.count {
       0 => {}
       1 => found.push(cluster)
-      else => pending.append(@split(cluster, valuations).reversed())
+      else => pending.append(@split(cluster).reversed())
     }
   }
 
@@ -78,17 +76,14 @@ fn Polynomial.search(self, take pending: List<Cluster>, valuations: [Position?])
 const min_split_digits = 16
 
 // Returns the smaller clusters that a cluster's p-adic roots lie in, in order.
-fn Polynomial.split(self, take cluster: Cluster, valuations: [Position?]) -> List<Cluster>
-    fails Problem {
-  prime = cluster.center.prime
-
+fn PolynomialInBase.split(self, take cluster: Cluster) -> List<Cluster> fails Problem {
   // Any number of zeros may come before a root's lowest digit, so they're skipped all at once.
   if cluster.center.looks_zero() {
-    point = first_crossing(valuations[..cluster.count + 1]) else panic("0 isn't a repeated root")
-    cluster = Cluster { ..cluster, center: Padic.zero(prime, 0), point, last_term: 0 }
+    point = first_crossing(@valuations(cluster.count)) else panic("0 isn't a repeated root")
+    cluster = Cluster { ..cluster, center: Padic.zero(@prime, 0), point, last_term: 0 }
   }
 
-  scale = Scale.at(cluster.point, valuations) else panic("the polynomial isn't zero")
+  scale = @scale_at(cluster.point)
 
   // No term is as much as `count` below the last, but the lowest may be nearly that far.
   working =
@@ -104,7 +99,7 @@ fn Polynomial.split(self, take cluster: Cluster, valuations: [Position?]) -> Lis
 
   var reduction = terms.map(term => u64(term.digit(lowest) else fail Problem.root_unclear))
   residues.trim(edit reduction)
-  residues.roots(word.Divisor(prime.radix.prime), reduction).map(((digit, count)) => {
+  residues.roots(word.Divisor(@prime.radix.prime), reduction).map(((digit, count)) => {
     center = cluster.center.with_next_digit(digit)
     parted_at = if count == cluster.count { cluster.parted_at } else { cluster.center.precision }
     next = Cluster { center, point: cluster.point, count, last_term: lowest + count, parted_at }
@@ -117,7 +112,7 @@ fn Polynomial.split(self, take cluster: Cluster, valuations: [Position?]) -> Lis
 
 // Roots that shared their last digit may share a million more. This finds their mean to twice as
 // many digits, and keeps those that the roots do share.
-fn Polynomial.narrowed(self, take cluster: Cluster, scale: Scale) -> Cluster fails Problem {
+fn PolynomialInBase.narrowed(self, take cluster: Cluster, scale: Scale) -> Cluster fails Problem {
   (position, count) = (cluster.center.precision, cluster.count)
   mean = @mean(cluster, scale) else return cluster
   working = cluster.last_term + count * position
@@ -130,12 +125,12 @@ fn Polynomial.narrowed(self, take cluster: Cluster, scale: Scale) -> Cluster fai
 // The mean of n close roots is about where the derivative of order n - 1 is zero. This takes steps
 // of Newton's method toward that for as long as they shrink, since one costs far less than checking
 // it. It returns none if the mean lies outside the disc, as it can if p divides n.
-fn Polynomial.mean(self, cluster: Cluster, scale: Scale) -> Padic? fails Problem {
-  (prime, position) = (cluster.center.prime, cluster.center.precision)
+fn PolynomialInBase.mean(self, cluster: Cluster, scale: Scale) -> Padic? fails Problem {
+  position = cluster.center.precision
 
   // A step loses as many digits as its divisor has zeros.
-  working = 2 * position + cluster.top_valuation() + prime.radix.zeros_in(u64(cluster.count))
-  derivative = @scaled_derivative(cluster.count - 1, prime, scale, working)
+  working = 2 * position + cluster.top_valuation() + @prime.radix.zeros_in(u64(cluster.count))
+  derivative = @scaled_derivative(cluster.count - 1, scale, working)
   var mean = cluster.center.with_precision(2 * position), settled = position
   while settled < 2 * position {
     var rest = copy derivative
@@ -150,20 +145,19 @@ fn Polynomial.mean(self, cluster: Cluster, scale: Scale) -> Padic? fails Problem
 }
 
 // Returns the coefficients of a derivative of the scaled polynomial, over the order's factorial.
-fn Polynomial.scaled_derivative(
+fn PolynomialInBase.scaled_derivative(
   self,
   order: Size,
-  prime: Prime,
   scale: Scale,
   working: Position,
 ) -> List<Padic> fails Problem {
-  var out = List<Padic>(), binomial = Padic.from_int(prime, 1, working)
+  var out = List<Padic>(), binomial = Padic.from_int(@prime, 1, working)
   for power in order..@coefficients.size {
-    out.push(@scaled_coefficient(power, prime, scale, working).mul(binomial))
+    out.push(@scaled_coefficient(power, scale, working).mul(binomial))
 
     // No Int ends in 64 zeros, so these lose no significant digit.
-    binomial = binomial.mul(Padic.from_int(prime, power + 1, working + 64))
-      .div(Padic.from_int(prime, power + 1 - order, working + 64))
+    binomial = binomial.mul(Padic.from_int(@prime, power + 1, working + 64))
+      .div(Padic.from_int(@prime, power + 1 - order, working + 64))
   }
 
   out

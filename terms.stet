@@ -5,60 +5,51 @@
 // g2 t^2 + ..., and call g0, g1, ... the *terms*. The *lowest* are those of the lowest valuation.
 part of padic
 
-// Stands for the polynomial f(p^point x) / p^term, where `point` is the start's valuation, and
-// `term` is the lowest that any c x^i has there. The work is done on that one, with the start moved
-// to match, so it stays near the point however far away the root and the terms are.
+// Stands for the *scaled* polynomial f(p^point x) / p^term, where `point` is the valuation of a
+// disc's center, and `term` is the lowest that any c x^i has there. The work is done on that one,
+// with the center moved to match, so it stays near the point however far away the disc and the
+// terms are.
 data Scale { point: Int, term: i128 }
 
-// Takes each coefficient's valuation. Returns none if the polynomial is exactly zero.
-fn Scale.at(point: Int, valuations: [Position?]) -> Scale? {
+// The polynomial can't be exactly zero.
+fn PolynomialInBase.scale_at(self, point: Int) -> Scale {
   var lowest: i128? = none
-  for power, known in valuations {
-    valuation = known else continue
+  for power, coefficient in @coefficients {
+    valuation = coefficient.valuation(@prime) else continue
     term = valuation + i128(power) * point
     lowest = min(lowest else term, term)
   }
 
-  Scale { point, term: try lowest }
-}
-
-fn Polynomial.scale_at(self, start: Padic) -> Scale {
-  Scale.at(start.valuation, @valuations(start.prime)) else panic("the polynomial isn't zero")
+  Scale { point, term: lowest else panic("the polynomial isn't zero") }
 }
 
 // Returns how many places to the left a coefficient moves.
 fn Scale.shift(self, power: Size) -> i128 { i128(power) * @point - @term }
 
 // Returns a coefficient of the scaled polynomial, up to `working` if it's known that far.
-fn Polynomial.scaled_coefficient(
-  self,
-  power: Size,
-  prime: Prime,
-  scale: Scale,
-  working: Position,
-) -> Padic fails Problem {
+fn PolynomialInBase.scaled_coefficient(self, power: Size, scale: Scale, working: Position) -> Padic
+    fails Problem {
   coefficient = @coefficients[power]
   shift = scale.shift(power)
   end = working - shift
-  if coefficient.is_exact_zero() or end < -max_position { return Padic.zero(prime, working) }
+  if coefficient is :int(0) or end < -max_position { return Padic.zero(@prime, working) }
 
-  digits = @digits_below(power, prime, Int(min(end, max_position)))
-  digits.moved_to(Int(digits.valuation + shift))
+  digits = coefficient.digits_below(@prime, Int(min(end, max_position)))
+  digits.moved_left(Int(shift))
 }
 
 // Returns the scaled polynomial's first `count` coefficients.
-fn Polynomial.scaled_coefficients(
+fn PolynomialInBase.scaled_coefficients(
   self,
   count: Size,
-  prime: Prime,
   scale: Scale,
   working: Position,
 ) -> List<Padic> fails Problem {
-  List.filled_by(count, power => @scaled_coefficient(power, prime, scale, working))
+  List.filled_by(count, power => @scaled_coefficient(power, scale, working))
 }
 
 // Returns how far the scaled polynomial's coefficients are all known, up to `wanted`.
-fn Polynomial.known_precision(self, scale: Scale, wanted: Int) -> Int {
+fn PolynomialInBase.known_precision(self, scale: Scale, wanted: Int) -> Int {
   var known = wanted
   for power, coefficient in @coefficients {
     :padic(x) = coefficient else continue
@@ -83,10 +74,10 @@ type Expansion {
 }
 
 // The work is done to the `working` precision, as far as the coefficients are known.
-fn Polynomial.expansion(self, center: Padic, scale: Scale, working: Position) -> Expansion
+fn PolynomialInBase.expansion(self, center: Padic, scale: Scale, working: Position) -> Expansion
     fails Problem {
   Expansion {
-    rest: @scaled_coefficients(@coefficients.size, center.prime, scale, working),
+    rest: @scaled_coefficients(@coefficients.size, scale, working),
     origin: center.with_precision(working),
     center_precision: center.precision,
   }
@@ -105,14 +96,17 @@ fn Expansion.lower_limit(self) -> Int? {
 }
 
 // Returns the scaled polynomial's terms g0, g1, ..., g[last] on the center's disc.
-fn Polynomial.terms(self, center: Padic, scale: Scale, last: Size, working: Position) -> List<Padic>
-    fails Problem {
+fn PolynomialInBase.terms(
+  self,
+  center: Padic,
+  scale: Scale,
+  last: Size,
+  working: Position,
+) -> List<Padic> fails Problem {
   require center.valuation == 0
 
   // A center with no digits makes x the same as t, so the later coefficients needn't be read.
-  if center.looks_zero() {
-    return @scaled_coefficients(last + 1, center.prime, scale, working)
-  }
+  if center.looks_zero() { return @scaled_coefficients(last + 1, scale, working) }
 
   var expansion = @expansion(center, scale, working)
   List.filled_by(last + 1, _ => expansion.next_term())
@@ -127,7 +121,7 @@ fn last_term_below(position: Position, center: Padic, last: Size) -> Size {
 // Returns enough of the terms g0, g1, ..., g[last] on the center's disc to hold all the lowest,
 // with their lowest digit if it's known. It starts at the `working` precision, and only goes
 // further if it has to, since both the number of terms and their length grow with that.
-fn Polynomial.low_terms(
+fn PolynomialInBase.low_terms(
   self,
   center: Padic,
   scale: Scale,

@@ -255,6 +255,7 @@ test "a constant may be far from the other terms, on either side" {
 test "a value counts only the significant digits that it would hold" {
   x = value(each("", "1"), each(padic.max_digits + 1, max_position - 1))
   expect value_at([:int(3)], x) is none and value_at([:int(3), :int(1)], x) is none
+  expect value_at([:integer(Integer.from_int(3).pow(50))], x) is none
   expect value_at([:int(0), :int(1)], x) == x
   expect value_at([:int(0)], x) == value("", x.precision)
   expect value_at([:int(3), :padic(value("", 2 - x.valuation))], x) == value("03")
