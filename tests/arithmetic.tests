@@ -1,7 +1,8 @@
 import padic { Padic, Prime }
 import random
 import ../core/plain { power, primes }
-import ./model { answers, completion, ends_in, exact, expect_exactly_known, random_value }
+import ./draws { random_value }
+import ./model { answers, completion, ends_in, exact, expect_exactly_known }
 
 expect Prime(1) fails :not_prime(1)
 expect Prime(-5) fails :not_prime(-5)

@@ -4,10 +4,10 @@ import big { Integer }
 import padic { Coefficient, Padic, Polynomial, Prime, Problem, Root, max_position }
 import random
 import tasks
-import ../core/plain { power }
+import ./draws { random_factor, random_roots }
+import ./inputs { of_integers, to_padic }
 import ./model { Exact, exact, place }
-import ./polynomials { of_integers, random_factor, random_roots, with_roots }
-import ./root_model { product, value_at }
+import ./root_model { product, value_at, with_roots }
 
 fn within<T: Owned + Copy>(work: Duration, call: fn() -> T fails Problem) -> T {
   tasks.isolated(limits: tasks.Limits { cpu: :total(work) }, call) catch tasks.StopReport(report) {
@@ -42,7 +42,7 @@ fn expect_listed(work: Duration, p: Int, roots: [Exact]) {
   for root in roots {
     shared = roots.map(other => other.sub(root).valuation(p)).filter(n => n < Int.max_value())
     closest = shared.max() else panic("the roots aren't all the same")
-    value = Padic.from_big_fraction(Prime(p), root.top, root.bottom, closest + 1)
+    value = to_padic(root, p, closest + 1)
     expect found.has(Root { value, multiplicity: roots.size - shared.size })
   }
 }
@@ -203,7 +203,7 @@ test "a long start takes a few products for each coefficient, however often its 
   // The start is wrong from this position up, if it reaches that far.
   wrong = digits - try rng.choice([0, 1, 2, digits / 2])
   guess = root.add(place(p, wrong))
-  start = Padic.from_big_fraction(Prime(p), guess.top, guess.bottom, digits)
+  start = to_padic(guess, p, digits)
   work = 2ms * f.size
   expected: Problem = if wrong < digits { :no_root } else { :root_unclear }
   expect refusal(work, of_integers(f), start) == expected

@@ -1,7 +1,7 @@
 import padic { Padic, Prime }
 import random
 import ../core/plain { primes }
-import ./model { random_value }
+import ./draws { random_value }
 
 fn written(prime: Int, top: Int, bottom: Int, precision: Int) -> Text {
   "{Padic.from_fraction(Prime(prime), top, bottom, precision)}"

@@ -3,9 +3,10 @@ import big { Integer }
 import padic { Coefficient, Padic, Polynomial, Prime, Root, max_position }
 import random
 import ../core/plain { power, primes }
-import ./model { Exact, ends_in, exact, known_part, place, random_value }
-import ./polynomials { of_integers, random_factor, random_roots, searched_digits, with_roots }
-import ./root_model { product, roots_near }
+import ./draws { random_factor, random_roots, random_value, searched_digits }
+import ./inputs { of_integers, to_padic }
+import ./model { Exact, ends_in, exact, known_part, place }
+import ./root_model { product, roots_near, with_roots }
 
 fn comes_before(a: Padic, b: Padic) -> Bool {
   for position in min(a.valuation, b.valuation)..min(a.precision, b.precision) {
@@ -72,7 +73,7 @@ fn searched(f: [Integer], start: Padic) -> List<Padic> {
   p = start.prime.value()
   List.filled_by(p, digit => digit).flat_map(digit => {
     next = known_part(start).add(exact(digit).mul(place(p, start.precision)))
-    searched(f, Padic.from_big_fraction(start.prime, next.top, next.bottom, start.precision + 1))
+    searched(f, to_padic(next, p, start.precision + 1))
   })
 }
 
@@ -195,7 +196,7 @@ test "checking a guess passes it exactly when a root ends in its digits" (seed: 
   for p in [2, 3, 7] {
     (roots, precision) = (random_roots(edit rng, p), rng.between(1, 9))
     near = roots[0].add(place(p, precision - rng.below(3)))
-    guess = Padic.from_big_fraction(Prime(p), near.top, near.bottom, precision)
+    guess = to_padic(near, p, precision)
     expect is_end_of_root(of_integers(with_roots(roots)), guess)
       == roots.any(root => ends_in(root, guess))
   }

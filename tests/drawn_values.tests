@@ -2,9 +2,10 @@
 import padic { Coefficient, Padic, Polynomial, Prime }
 import random
 import ../core/plain { power, primes }
-import ./model { Exact, completion, ends_in, exact, expect_exactly_known, random_value }
-import ./polynomials { random_roots, with_roots }
-import ./root_model { whole }
+import ./draws { random_roots, random_value }
+import ./inputs { to_padic }
+import ./model { Exact, completion, ends_in, exact, expect_exactly_known, place, whole }
+import ./root_model { with_roots }
 
 // Returns f(x), with `rest` for the unknown digits of the coefficient of x^changed, and zeros for
 // those of the others.
@@ -61,16 +62,16 @@ test "any mix of coefficients gives x's precision, or all the digits that are de
 // how many digits the answer has beyond those of the term that's known least far, if it's cut
 // short.
 fn try_cancelling_terms(edit rng: random.Rng, p: Int) -> Int? {
-  origin = exact(rng.between(-9, 9)).mul(model.place(p, -rng.below(4)))
+  origin = exact(rng.between(-9, 9)).mul(place(p, -rng.below(4)))
   precision = rng.between(-4, 3)
-  step = model.place(p, precision + rng.between(-1, 2))
+  step = place(p, precision + rng.between(-1, 2))
   roots = List.filled_by(rng.between(1, 6), at => origin.add(step.mul(exact(at))))
     + List.filled(rng.below(8), exact(0))
     + random_roots(edit rng, p).first_items(rng.below(3))
   var f = with_roots(roots)
   f[0] = f[0].add_int(rng.below(2))
 
-  x = Padic.from_big_fraction(Prime(p), origin.top, origin.bottom, precision)
+  x = to_padic(origin, p, precision)
   found = checked_value(f.map(n => Coefficient.integer(n)), x)
   if found.precision == x.precision { return none }
 

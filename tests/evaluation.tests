@@ -4,16 +4,12 @@ import random
 import sim
 import tasks
 import ../core/plain { primes }
-import ./polynomials { random_roots, with_roots }
+import ./draws { random_roots }
+import ./inputs { parse_polynomial }
+import ./root_model { with_roots }
 
-// A coefficient is exact unless it's written with dots.
 fn evaluated(coefficients: Str, p: Int, x: Str) -> Text {
-  f = coefficients.split(',').map(text => match text.trim().to_int() {
-    some(n) => Coefficient.int(n)
-    none => Coefficient.padic(Padic.parse(Prime(p), text.trim()))
-  })
-
-  "{Polynomial(f).value_at(Padic.parse(Prime(p), x))}"
+  "{parse_polynomial(coefficients, p).value_at(Padic.parse(Prime(p), x))}"
 }
 
 test evaluated {

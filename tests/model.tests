@@ -1,8 +1,7 @@
 // Exact fractions, which the tests use to judge the package's answers. They read a value only
 // through its digits, and share no arithmetic with it.
 import big { Integer }
-import padic { Padic, Prime }
-import random
+import padic { Padic }
 import ../core/plain { power, quotient, remainder }
 
 pub data Exact { top: Integer, bottom: Integer }
@@ -10,6 +9,8 @@ pub data Exact { top: Integer, bottom: Integer }
 pub fn exact(top: Int, bottom: Int = 1) -> Exact {
   Exact { top: Integer.from_int(top), bottom: Integer.from_int(bottom) }
 }
+
+pub fn whole(n: Integer) -> Exact { Exact { top: n, bottom: Integer.from_int(1) } }
 
 // Returns prime^position.
 pub fn place(prime: Int, position: Int) -> Exact {
@@ -63,7 +64,7 @@ pub fn known_part(x: Padic) -> Exact {
     sum = sum.mul_int(x.prime.value()).add_int(x.digit(position) else panic("it's known"))
   }
 
-  Exact { top: sum, bottom: Integer.from_int(1) }.mul(place(x.prime.value(), x.valuation))
+  whole(sum).mul(place(x.prime.value(), x.valuation))
 }
 
 // Returns a number that the value could stand for, whose unknown digits are those of `rest`.
@@ -87,23 +88,4 @@ pub fn expect_exactly_known(result: Padic, answers: [Exact]) {
 pub fn answers(x: Padic, y: Padic, operation: fn(Exact, Exact) -> Exact) -> List<Exact> {
   rests = [(0, 0), (0, 1), (1, 0), (1, 1), (-987_654_321, 123_456_789)]
   rests.map(((a, b)) => operation(completion(x, a), completion(y, b)))
-}
-
-// Returns a value of up to about three words, which is sometimes all zeros.
-pub fn random_value(edit rng: random.Rng, prime: Prime) -> Padic {
-  p = prime.value()
-  span = if rng.chance(0.3) { 4 } else { 200 / u64(p).bit_width() + 2 }
-  var n = Integer.from_int(0)
-  for _ in 0..span {
-    n = n.mul_int(p).add_int(match rng.below(4) {
-      0 => 0
-      1 => p - 1
-      else => rng.below(p)
-    })
-  }
-
-  zeros = if rng.chance(0.5) { 0 } else { rng.below(span) }
-  after_point = if rng.chance(0.5) { 0 } else { rng.below(span) }
-  precision = zeros - after_point + rng.below(span) - 1
-  Padic.from_big_fraction(prime, n.mul(power(p, zeros)), power(p, after_point), precision)
 }

@@ -1,7 +1,7 @@
-// Exact polynomials, which the tests use to judge a lift. The constant comes first.
+// Exact polynomials, which the tests use to judge lifts and lists. The constant comes first.
 import big { Integer }
 import padic { Padic }
-import ./model { Exact, exact, known_part, place }
+import ./model { Exact, exact, known_part, place, whole }
 
 pub fn product(a: [Integer], b: [Integer]) -> List<Integer> {
   var out = List.filled(a.size + b.size - 1, Integer.from_int(0))
@@ -12,7 +12,12 @@ pub fn product(a: [Integer], b: [Integer]) -> List<Integer> {
   out
 }
 
-pub fn whole(n: Integer) -> Exact { Exact { top: n, bottom: Integer.from_int(1) } }
+// Multiplies out the factors (bottom * x - top).
+pub fn with_roots(roots: [Exact]) -> List<Integer> {
+  var f: List<Integer> = [Integer.from_int(1)]
+  for root in roots { f = product(f, [root.top.neg(), root.bottom]) }
+  f
+}
 
 pub fn value_at(f: [Integer], x: Exact) -> Exact {
   var value = exact(0)

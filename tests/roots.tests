@@ -1,8 +1,9 @@
 import big { Integer }
-import padic { Coefficient, Padic, Polynomial, Prime }
+import padic { Padic, Polynomial, Prime }
 import sim
 import tasks
 import ../core/plain { power }
+import ./inputs { of_integers, parse_polynomial }
 import ./root_model { product }
 
 fn written(f: Polynomial, p: Int, precision: Int) -> Text {
@@ -59,14 +60,8 @@ test "roots in an extension still stop a lift" {
   expect f.lift_root(Padic.parse(Prime(3), "..."), 4) fails :root_unclear
 }
 
-// A coefficient is exact unless it's written with dots.
 fn listed_from_text(coefficients: Str, p: Int, precision: Int) -> Text {
-  f = coefficients.split(',').map(text => match text.trim().to_int() {
-    some(n) => Coefficient.int(n)
-    none => Coefficient.padic(Padic.parse(Prime(p), text.trim()))
-  })
-
-  written(Polynomial(f), p, precision) catch :root_unclear { "unclear" }
+  written(parse_polynomial(coefficients, p), p, precision) catch :root_unclear { "unclear" }
 }
 
 test listed_from_text {
@@ -134,7 +129,7 @@ test "roots that share thousands of digits are told apart, whether or not p divi
     expected.extend([root, root.neg()])
   }
 
-  found = Polynomial(f.map(n => Coefficient.integer(n))).roots(Prime(p), 1)
+  found = of_integers(f).roots(Prime(p), 1)
   expect found.size == expected.size
   for root in expected {
     closest = try expected.filter(x => x != root).map(x => x.sub(root).valuation).max()

@@ -1,7 +1,8 @@
 import padic { Padic, Prime }
 import random
 import ../core/plain { primes }
-import ./model { ends_in, known_part, random_value }
+import ./draws { random_value }
+import ./model { ends_in, known_part }
 
 fn root(prime: Int, text: Str) -> Text { "{Padic.parse(Prime(prime), text).sqrt()}" }
 
