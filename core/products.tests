@@ -38,7 +38,7 @@ test "the largest words fill a column without overflowing it" {
   expect_quotient(radix, [1], largest, 80)
 }
 
-test "long products agree too, on either side of each change of method" {
+test "long products agree with big integers, on either side of each change of method" {
   radix = Radix(u64(each(2, 7, 3_037_000_507)))
   size = each(min_transform_words - 1, min_transform_words, 256, 257, 329, 330, 600, 657)
   var rng = random.new(u64(size))
@@ -50,7 +50,7 @@ test "long products agree too, on either side of each change of method" {
   expect_product(radix, a, b, 2 * size + 3)
 }
 
-test "long quotients agree too" {
+test "long quotients agree with big integers" {
   radix = Radix(u64(each(2, 7, 3_037_000_507)))
   size = each(min_newton_words - 1, min_newton_words, 2 * min_newton_words + 1)
   var rng = random.new(u64(size))
@@ -61,7 +61,7 @@ test "long quotients agree too" {
 }
 
 // The proofs stop short of the transforms, and how their columns wrap depends on all three sizes.
-test "long products of any shape agree too" (seed: u64) {
+test "long products of any shape agree with big integers" (seed: u64) {
   var rng = random.new(seed)
   radix = Radix(u64(primes[rng.below(primes.size)]))
   a = random_words(edit rng, rng.between(max_proved_words, 400), radix.base.value) + [1]

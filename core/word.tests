@@ -6,7 +6,7 @@ test "division by a reciprocal agrees with the processor's" (value: u64, high: u
   expect Divisor(divisor).divide(high % divisor, low) == (high % divisor).div_wide(low, divisor)
 }
 
-test "it does so for divisors of every width, and at the ends of the range" {
+test "division by a reciprocal is right for divisors of every width, and at the ends of the range" {
   var rng = random.new(1)
   for shift in 0..64 {
     top_bit = u64(1) << (63 - shift)

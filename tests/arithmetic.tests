@@ -139,7 +139,7 @@ test "powers have exactly the digits that are determined" (seed: u64) {
   expect_exact_power(x, rng.between(1, 10) * if rng.chance(0.5) { 1 } else { -1 })
 }
 
-test "so do the powers of every short value" {
+test "the powers of every short value have exactly the digits that are determined" {
   (p, digits) = each((2, 1), (2, 2), (2, 3), (3, 1), (3, 2), (5, 1))
   for n in 0..p.pow(digits) {
     for exponent in -27..=27 {

@@ -58,7 +58,7 @@ test "n close roots take no more work than n^2 products of their coefficients" (
   expect_listed(3us * count * count * (count * words), p, roots)
 }
 
-test "they take no more than n times that if they part one at a time" (seed: u64) {
+test "n close roots that part one at a time take no more work than n^3 products" (seed: u64) {
   var rng = random.new(seed)
   p = try rng.choice([2, 3, 7, 37])
   (count, gap) = (rng.between(10, 14), 4 * word_of(p) + rng.below(3))
@@ -133,7 +133,7 @@ test "far zeros quickly give the list that exact ones do, or are refused if it h
   }
 }
 
-test "so do they beside two close roots that are repeated hundreds of times" {
+test "a far zero is quickly refused beside two close roots that are repeated hundreds of times" {
   f = with_roots(List.filled_by(400, at => exact(1 - at % 2 * 2)))
   expect short_list(with_terms(f, 2, [Term { power: 1, digits: "" }], max_position), 2)
     == :refused(:root_unclear)
@@ -167,7 +167,7 @@ test "far digits quickly give the list that near ones do, unless it's too long" 
   _ = try_far_digits(edit rng, try rng.choice([2, 3, 7]))
 }
 
-test "those draws reach each fate of a repeated root" {
+test "the drawn far digits reach each fate of a repeated root" {
   var rng = random.new(1)
   p = each(2, 3, 7)
   expect Set.of(List.filled_by(60, _ => try_far_digits(edit rng, p))) == Set.of(Repeats.all)

@@ -69,7 +69,7 @@ test "a value's text has exactly its known digits" (seed: u64) {
   }
 }
 
-test "other spellings are read too" {
+test "spellings that are never printed can still be read" {
   eleven = Prime(11)
   expect Padic.parse(eleven, "…0A") == Padic.from_int(eleven, 10, 2)
   expect Padic.parse(eleven, "...1.0*11^2") == Padic.from_int(eleven, 121, 3)
@@ -82,7 +82,7 @@ test "what isn't a string of digits in the base is refused" {
   expect Padic.parse(Prime(5), text) fails :malformed
 }
 
-test "so is a bad digit in a large base" {
+test "a bad digit in a large base is refused" {
   expect Padic.parse(Prime(37), each("...37", "...1::2", "...1:", "...a")) fails :malformed
 }
 

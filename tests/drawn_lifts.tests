@@ -58,7 +58,7 @@ fn expect_determined(f: [Integer], precisions: [Int?], start: Padic) -> Verdict 
   :lifted
 }
 
-test "inexact coefficients give exactly the digits that they determine" (seed: u64) {
+test "inexact coefficients give a lift exactly the digits that they determine" (seed: u64) {
   var rng = random.new(seed)
   for p in [2, 3, 7] {
     roots = random_roots(edit rng, p)
@@ -73,7 +73,7 @@ test "inexact coefficients give exactly the digits that they determine" (seed: u
 }
 
 // The coefficients are cut near where they stop settling the verdict, and some are left exact.
-fn try_short_coefficients(edit rng: random.Rng, f: [Integer], start: Padic) -> Verdict {
+fn try_inexact_lift(edit rng: random.Rng, f: [Integer], start: Padic) -> Verdict {
   longest = rng.between(1, 40)
   precisions = f.map(_ => if rng.chance(0.3) { none } else { some(longest - rng.below(4)) })
   expect_determined(f, precisions, start)
@@ -85,22 +85,22 @@ fn start_near(edit rng: random.Rng, p: Int, point: Exact) -> Padic {
   to_padic(near, p, rng.between(-3, 9))
 }
 
-test "they give exactly the verdict that they determine" (seed: u64) {
+test "inexact coefficients give a lift exactly the verdict that they determine" (seed: u64) {
   var rng = random.new(seed)
   for p in [2, 3, primes[rng.below(primes.size)]] {
     roots = random_roots(edit rng, p)
     start = start_near(edit rng, p, roots[0])
-    _ = try_short_coefficients(edit rng, with_roots(roots), start)
+    _ = try_inexact_lift(edit rng, with_roots(roots), start)
   }
 }
 
-test "those draws reach each verdict at each degree, from short starts and long ones" {
+test "the drawn inexact lifts reach each verdict at each degree, from short starts and long ones" {
   var rng = random.new(1), seen = Set<(Verdict, Int, Bool)>()
   for _ in 0..1000 {
     p = rng.between(2, 3)
     roots = random_roots(edit rng, p)
     start = start_near(edit rng, p, roots[0])
-    verdict = try_short_coefficients(edit rng, with_roots(roots), start)
+    verdict = try_inexact_lift(edit rng, with_roots(roots), start)
     seen.add((verdict, roots.size, start.precision > 3))
   }
 
@@ -125,7 +125,7 @@ fn try_irrational_roots(edit rng: random.Rng, p: Int) -> Nearby {
   for factor in factors { f = product(f, factor.coefficients) }
   start = start_near(edit rng, p, factors[0].roots.first() else factors[0].origin)
   precision = rng.between(-3, searched_digits)
-  _ = try_short_coefficients(edit rng, f, start)
+  _ = try_inexact_lift(edit rng, f, start)
 
   roots = factors.flat_map(factor => factor.roots.filter(root => ends_in(root, start)))
   nearby: Nearby = match (roots.size, factors.any(each => each.has_extension_roots_near(start))) {
@@ -153,7 +153,7 @@ test "an irrational root is lifted unless another is as close, even in an extens
   for p in [2, 3, 7] { _ = try_irrational_roots(edit rng, p) }
 }
 
-test "those draws reach each mix of nearby roots" {
+test "the drawn lifts of irrational roots reach each mix of nearby roots" {
   var rng = random.new(1)
   p = each(2, 3, 7)
   expect Set.of(List.filled_by(200, _ => try_irrational_roots(edit rng, p))) == Set.of(Nearby.all)

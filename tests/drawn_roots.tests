@@ -80,7 +80,7 @@ fn searched(f: [Integer], start: Padic) -> List<Padic> {
 // No drawn polynomial has a root with a digit this far to the right.
 const far_right = -12
 
-fn random_coefficient(edit rng: random.Rng, p: Int) -> Integer {
+fn random_integer(edit rng: random.Rng, p: Int) -> Integer {
   power(p, rng.below(3)).mul_int(rng.between(-9, 9))
 }
 
@@ -88,7 +88,7 @@ test "the list is the one that trying every digit gives" (seed: u64) {
   var rng = random.new(seed)
   for p in [2, 3, 5] {
     // By Eisenstein's criterion for 11, this has no repeated root.
-    var f = List.filled_by(rng.between(1, 9), _ => random_coefficient(edit rng, p).mul_int(11))
+    var f = List.filled_by(rng.between(1, 9), _ => random_integer(edit rng, p).mul_int(11))
     f[0] = power(p, rng.below(6)).mul_int(11 * rng.between(1, 10))
     f.push(power(p, rng.below(4)))
     found = of_integers(f).roots(Prime(p), far_right)
@@ -138,10 +138,10 @@ fn shortest_list(f: Polynomial, p: Int) -> List<Root>? {
 
 // Expects the list that every filling has, or a refusal if they differ, and returns its size. The
 // tests of exact polynomials are what vouch for each filling's list.
-fn try_short_coefficients(edit rng: random.Rng, p: Int) -> Int? {
+fn try_inexact_list(edit rng: random.Rng, p: Int) -> Int? {
   degree = rng.between(1, 6 - p)
   whole = if rng.chance(0.5) {
-    List.filled_by(degree + 1, _ => random_coefficient(edit rng, p))
+    List.filled_by(degree + 1, _ => random_integer(edit rng, p))
   } else {
     with_roots(List.filled_by(degree, _ => exact(rng.between(-9, 9), rng.between(1, 3))))
   }
@@ -173,12 +173,12 @@ fn try_short_coefficients(edit rng: random.Rng, p: Int) -> Int? {
 
 test "p-adic coefficients give a list exactly when every filling has the same one" (seed: u64) {
   var rng = random.new(seed)
-  for p in [2, 3] { _ = try_short_coefficients(edit rng, p) }
+  for p in [2, 3] { _ = try_inexact_list(edit rng, p) }
 }
 
-test "those draws reach a refusal, and lists of each size" {
+test "the drawn p-adic coefficients reach a refusal, and lists of each size" {
   var rng = random.new(1)
-  expect Set.of(List.filled_by(500, _ => try_short_coefficients(edit rng, 2) else -1)).size == 6
+  expect Set.of(List.filled_by(500, _ => try_inexact_list(edit rng, 2) else -1)).size == 6
 }
 
 // README.md tells users to check a guess in this way.

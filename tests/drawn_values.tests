@@ -84,12 +84,12 @@ fn try_cancelling_terms(edit rng: random.Rng, p: Int) -> Int? {
   found.precision - plain
 }
 
-test "so do terms whose unknown digits cancel" (seed: u64) {
+test "terms whose unknown digits cancel give all the digits that are determined" (seed: u64) {
   var rng = random.new(seed)
   for p in [2, 3, 5] { _ = try_cancelling_terms(edit rng, p) }
 }
 
-test "those draws reach full answers, and short ones that cancelling lengthens by up to 8 digits" {
+test "the drawn cancelling terms reach full answers, and short ones that gain up to 8 digits" {
   var rng = random.new(1)
   seen = Set.of(List.filled_by(1000, _ => try_cancelling_terms(edit rng, 2) else -1))
   expect seen.has_all(Set.of([-1, 0, 1, 2, 3, 4, 5, 6, 7, 8]))

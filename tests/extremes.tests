@@ -42,12 +42,12 @@ test "a far product or quotient is refused only if it's out of range" {
   }
 }
 
-test "so is a far power" {
+test "a far power is refused only if it's out of range" {
   (i, n) = (far[each(0..far.size)], each(-2, -1, 1, 2, 5))
   expect in_range(() => value("4321", i).pow(n)) == moved(value("4321").pow(n), i * n)
 }
 
-test "the other operations work at every position" {
+test "sums, truncation, text, fractions and square roots work at every position" {
   i = far[each(0..far.size)]
   (x, near) = (value("4321", i), value("4321"))
   expect x.add(x) == moved(near.add(near), i) and x.neg() == moved(near.neg(), i)
@@ -96,7 +96,7 @@ test "a root is the same from every start that singles it out" {
   }
 }
 
-test "so is the root of an exact polynomial, even if it's 0" {
+test "an exact line's root is the same from every start of zeros, even if it's 0" {
   start = value("", -each(1 << 58, 1 << 47, 1000, 1, 0))
   expect Polynomial.of_ints([-1, 3]).lift_root(start, 4) == value("3132")
   expect Polynomial.of_ints([0, 3]).lift_root(start, max_position) == value("", max_position)
@@ -172,7 +172,7 @@ test "a far root is listed, in its place among the others" {
   expect shortest == [value("", max(i, 0) + 1)] + simple.map(x => x.truncate(x.valuation + 1))
 }
 
-test "so are far square roots, and far roots in an extension aren't" {
+test "far square roots are listed, and far roots in an extension aren't" {
   x = value("4321", far[each(0..far.size)])
   expected: List<Padic> = if x.valuation % 2 == 0 { [x.sqrt(), x.sqrt().neg()] } else { [] }
   expect roots_of([:padic(x.neg()), :int(0), :int(1)], max_position) == expected

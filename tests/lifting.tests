@@ -85,7 +85,7 @@ test "a root of more digits than any memory holds is refused, though a coefficie
   expect polynomial.lift_root(Padic.from_int(seven, 3, 1), 1 << 50) fails :out_of_range
 }
 
-test "the limit is on the digits that a root would get, whichever coefficient sets them" {
+test "max_digits limits the digits that a root would get, whichever coefficient sets them" {
   (constant, square, valuation) = each((1, 25, -1), (1, 1, 0), (25, 1, 1))
   power = each(1, 3, 4)
   asked = each(padic.max_digits + 1, 1 << 59, 4)
