@@ -1,6 +1,7 @@
 #!/bin/sh
-# The times that users are promised are a built program's, so these cases are built as one is.
+# Runs the large cases of repeated and close roots, whose time limits are for optimized code. A
+# .stet file in test/ would be run without optimizing, so they're kept elsewhere and built here.
 set -eu
 
-stet build bench/hard_roots.stet -o tmp/hard_roots
+stet build tests/programs/hard_roots.stet -o tmp/hard_roots
 tmp/hard_roots

@@ -3,7 +3,7 @@
 # that it uses, and that can fail where the package's own proof passes. This tries README's example.
 #
 # It takes about a minute with an empty cache, and seconds otherwise. The owner has asked for it to
-# run with the other tests, so it isn't in slow/.
+# run with the other tests.
 set -eu
 
 package=$PWD

@@ -1,5 +1,6 @@
-// Gives repeated and close roots as long as a user has been promised, and stops a call that takes
-// more. The answers alone wouldn't show a search that works out far more digits than it needs.
+// Tests large cases of repeated and close roots. Each call has to give the right answer within a
+// limit on its time and memory, since the answer alone wouldn't show a search that works out far
+// more digits than it needs. test/hard_roots.sh builds and runs this.
 import big { Integer }
 import padic { Coefficient, Padic, Polynomial, Prime, Problem, max_position }
 import tasks
