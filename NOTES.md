@@ -17,20 +17,15 @@ None.
 11. What README.md tells me about time holds for repeated and close roots too.
 
 ## Other rules
-- No value is exact. An integer has only the digits that were asked for, so 0 can't be told from a high power of the prime. Only a polynomial's integer coefficients are exact.
-- `sqrt` returns the root whose lowest significant digit is the smaller, or in base 2 the one whose significant digits end in 01. In base 2 it has one significant digit fewer than its input.
-- A value whose known digits are all zero, or a 2-adic value with too few digits, may or may not be a square. `sqrt` refuses it as `too_few_digits`, which is a different answer from `not_a_square`.
+- No value is exact. An integer has only the digits that were asked for, so 0 can't be told from a high power of the prime.
+- `sqrt` returns the root whose lowest significant digit is the smaller, or in base 2 the one whose significant digits end in 01.
 - `pow(0)` is the one exception to rule 2, since no value can hold every digit of 1. It has as many significant digits as the value has, and at least one. That holds for a value whose known digits are all zero too, but a negative power of one is refused as `zero_divisor`.
 - Every digit of a lift's start is taken as known. A start with a wrong digit is refused as `no_root`, and isn't corrected.
 - A lift is `root_unclear` whenever a second root is as close to the start as its digits allow, even if that root lies in an extension of the p-adic numbers. So in base 3, x^2 + 1 and x^3 + x are both `root_unclear` from the start `...`. For a simple root, a longer start settles it, if the coefficients have digits enough.
-- A list of roots has each distinct p-adic root once, with its multiplicity, and may be empty. Roots that lie only in an extension aren't listed, and don't stop the search. Of two roots, the first has the smaller digit at the lowest position where they differ.
-- A listed root has the precision asked for. It has less where p-adic coefficients determine no more, as in a lift. It has just enough more to single it out from every other root, even in an extension, so a simple one works as a lift's start.
-- A list is `root_unclear` for the zero polynomial, and otherwise only if a coefficient is p-adic. Then it's refused unless one list is right for every way of filling in the unknown digits, and the known ones single out each root in it. There's no partial list. So the top coefficient's known digits can't all be zero, and the only repeated root can be a 0 that comes from exact zeros at the bottom. In base 3, x^3 + x + c with c = `...` always has one 3-adic root, but is refused, since no known digit parts that root from the two in an extension.
-- A polynomial's value has the prime and the precision of the value that was put in. Digits further left are dropped, even if they're determined, so rule 2 doesn't cover it. Where the inputs determine fewer digits, it has just those, and isn't refused. That takes a p-adic coefficient, or a value that has digits after the point or a negative precision.
+- The known digits of p-adic coefficients settle a list only if it's right for every way of filling in the rest, and they single out each root in it. Otherwise it's `root_unclear`, and there's no partial list. So the top coefficient's known digits can't all be zero, and the only repeated root can be a 0 that comes from exact zeros at the bottom. In base 3, x^3 + x + c with c = `...` always has one 3-adic root, but is refused, since no known digit parts that root from the two in an extension.
 - A constant polynomial's value is that constant, and the zero polynomial's is all zeros.
 - Exact zeros at the top of a polynomial are ignored.
-- A coefficient in another prime panics, in a lift, a list or a value.
 - A fraction is small if its numerator and denominator are below 2^63 in size, unless the caller gives another limit, and it's short enough that no other fraction that short matches too.
 - A value whose known digits are all zero matches the fraction 0.
 - A value is written with a power, as in `...12 * 5^-7`, if it knows no digit to the left of the point or ends in more than 100 zeros. `parse` needs the leading `...` or `…`, and reads a fourth dot as the point, so `....12` is `...12 * p^-2`.
-- A result is `out_of_range` if it lies beyond the positions -2^60 to 2^60, or has more than 2^48 significant digits. Only the answer counts, however far away a polynomial's terms are. An answer of zeros is out of range too if they would stop over 2^60 places to the right of the point. So is a list if any root in it would be, with the digits that single it out, unless the list is also `root_unclear`. Below that, only memory limits the number of significant digits, and running out of it stops the program.
+- Only the answer counts toward `out_of_range`, however far away a polynomial's terms are. An answer of zeros is out of range if they would stop over 2^60 places to the right of the point. A list is `out_of_range` if any root in it would be, with the digits that single it out, unless the list is `root_unclear` too.

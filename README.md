@@ -86,7 +86,7 @@ The call fails with `no_root` if no root ends in those digits. It fails with `ro
 
 A root has the precision that you ask for, or less if p-adic coefficients determine no more. If it takes more digits to single it out, even from a root in an extension, it has just that many. So a simple root from the list works as the start of a lift.
 
-The call fails with `root_unclear` for the zero polynomial, and if the known digits of p-adic coefficients don't settle the list.
+The call fails with `root_unclear` in just two cases: the polynomial is zero, or the known digits of its p-adic coefficients don't settle the list.
 
 ### Checking a guess
 A root gives zeros when it's put back in, but so can a wrong guess. To find out whether a root ends in a guess's digits, lift the guess to its own precision.
