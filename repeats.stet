@@ -145,9 +145,9 @@ fn Binomial.fate(self) -> Fate fails Problem {
 
 // Lifts
 
-// This is `isolate` for a start that may lie at a repeated root. At a root that's repeated
-// m times, m terms end in m times as many zeros as the start has digits. So once factoring would
-// cost less than examining those, it tries that.
+// This is `isolate` for a start that may lie at a repeated root. At a root that's repeated m times,
+// m terms end in m times as many zeros as the start has digits. So once factoring would cost less
+// than examining those, it tries that.
 fn PolynomialInBase.isolate_beside_repeats(self, written: Polynomial, start: Padic) -> Disc
     fails Problem {
   scale = @scale_at(start.valuation)

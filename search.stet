@@ -1,9 +1,9 @@
 // Searches for the digits that single out each of a polynomial's roots.
 //
-// The search compares the terms g0, g1, ... on a disc, as a lift does. The lowest digits
-// of the lowest terms make a polynomial modulo p, the disc's *reduction*. Its degree is the number
-// of roots in the disc, counting those in extensions. Its roots are the digits that can come next,
-// and each one's multiplicity is the number of roots that go on that way.
+// The search compares the terms g0, g1, ... on a disc, as a lift does. The lowest digits of the
+// lowest terms make a polynomial modulo p, the disc's *reduction*. Its degree is the number of
+// roots in the disc, counting those in extensions. Its roots are the digits that can come next, and
+// each one's multiplicity is the number of roots that go on that way.
 //
 // The search only reads digits that are known, so it's the same however the rest are filled in. If
 // it needs one that isn't, every number in that disc is a root for some way of filling them in, and
